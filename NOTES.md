@@ -1,0 +1,20 @@
+# Notes
+
+## Open questions about the spec
+- **Is a "byte value" one byte, or several?** Packet recovery needs several, so a value is a string
+  of bytes whose size is chosen when the map is made. A size of 1 gives the other reading. A value
+  of another size is refused and not padded, since padding would hide where a packet ends.
+- **Is a contradictory insertion remembered?** It "changes nothing", so it isn't. Removing the
+  entries that it conflicted with doesn't bring it in, and the caller has to insert it again.
+
+## Rules that must always hold
+1. The entries cited for an answer are in the map, and combine exactly to the key that I asked for
+   and the value that I got.
+2. If some of my entries combine to a key, I get an answer for it, and it's the value that they
+   combine to.
+3. An insertion is new if its key had no answer, redundant if it had that value, and contradictory
+   if it had another.
+4. A contradictory insertion changes nothing, and names the entries that it conflicts with.
+5. I'm told of a single bit, with its value, by exactly the insertion that makes it known.
+6. A removal takes out only the entry that I named. Everything that follows from the others,
+   including those that were redundant, is still found, and nothing else is.
