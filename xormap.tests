@@ -1,0 +1,80 @@
+// Inserts an entry with a value of one byte, which has to be new.
+fn XorMap.add(edit self, bits: [Size], value: u8) -> Id {
+  :new(id) = @insert(Bits.of(bits), [value]) else panic("the entry isn't new")
+  id
+}
+
+fn XorMap.at(self, bits: [Size]) -> Answer? { @get(Bits.of(bits)) }
+
+fn cited(value: u8, sources: [Id]) -> Answer { Answer { value: [value], sources } }
+
+test "two entries give the value of their exclusive-or, and of nothing else" {
+  var map = XorMap.new(1)
+  a = map.add([0, 1], 0b0011)
+  b = map.add([1, 2], 0b0110)
+  expect map.at([0, 1]) == cited(0b0011, [a])
+  expect map.at([1, 2]) == cited(0b0110, [b])
+  expect map.at([0, 2]) == cited(0b0101, [a, b])
+  expect map.at([0]) is none and map.at([0, 1, 2]) is none and map.at([0, 1, 900]) is none
+}
+
+test "a redundant entry is stored, and doesn't raise the rank" {
+  var map = XorMap.new(1)
+  _ = map.add([0, 1], 3)
+  _ = map.add([1, 2], 6)
+  expect map.insert(Bits.of([0, 2]), [5]) == :redundant(2)
+  expect map.size() == 3 and map.rank() == 2
+  expect map.entry(2) is some(entry) and entry.key.list() == [0, 2] and entry.value == [5]
+}
+
+test "a contradiction names its conflicts, and isn't stored" {
+  var map = XorMap.new(1)
+  a = map.add([0, 1], 3)
+  _ = map.add([7], 1)
+  b = map.add([1, 2], 6)
+  expect map.insert(Bits.of([0, 2]), [4]) == :contradictory(cited(5, [a, b]))
+  expect map.size() == 3 and map.at([0, 2]) == cited(5, [a, b])
+  expect map.add([8], 0) == 3
+}
+
+test "the key with no bits is always zero" {
+  var map = XorMap.new(1)
+  expect map.at([]) == cited(0, [])
+  expect map.insert(Bits.new(), [1]) == :contradictory(cited(0, []))
+  expect map.insert(Bits.new(), [0]) == :redundant(0)
+}
+
+test "a key is the same whatever bits it once had" {
+  var map = XorMap.new(1), key = Bits.of([3, 5000])
+  id = map.add([3], 9)
+  key.remove(5000)
+  expect map.get(key) == cited(9, [id])
+}
+
+test "every byte of a value is combined and compared" {
+  size = each(1, 15, 32, 33, 100)
+  var map = XorMap.new(size)
+  _ = map.insert(Bits.of([63]), List.filled_by(size, at => u8(at)))
+  _ = map.insert(Bits.of([64]), List.filled(size, u8(0xff)))
+  var both = List.filled_by(size, at => u8(255 - at))
+  expect map.at([63, 64])?.value == both
+  both[size - 1] ^= 0x80
+  expect map.insert(Bits.of([63, 64]), both) is :contradictory(_)
+}
+
+test "values can be empty, for callers who only want the sources" {
+  var map = XorMap.new(0)
+  _ = map.insert(Bits.of([0, 1]), [])
+  _ = map.insert(Bits.of([1]), [])
+  expect map.at([0]) == Answer { value: [], sources: [0, 1] }
+}
+
+test "a value of the wrong size is refused" {
+  var map = XorMap.new(2)
+  expect map.insert(Bits.of([0]), "a") fails WrongValueSize { expected: 2, actual: 1 }
+  expect map.insert(Bits.of([0]), "abc") fails WrongValueSize { expected: 2, actual: 3 }
+  expect map.size() == 0 and map.at([0]) is none
+}
+
+expect "{WrongValueSize { expected: 2, actual: 1 }}"
+  == "the value's size is 1, and the map's value size is 2"
