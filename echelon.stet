@@ -7,6 +7,12 @@ pub data Row { bits: BitSet, slots: BitSet }
 
 pub fn Row.first_bit(self) -> Size? { @bits.first_from(0) }
 
+// Whether the row has no bit but its pivot. A combination of several rows has several pivots, so
+// this is the only way for a single bit to be known.
+fn Row.is_solved(self, pivot: Size) -> Bool {
+  @bits.first_from(pivot + 1) is none and @first_bit() == pivot
+}
+
 fn Row.xor(edit self, other: Row) {
   @bits.toggle_all(other.bits)
   @slots.toggle_all(other.slots)
@@ -30,11 +36,23 @@ pub fn Echelon.reduce(self, key: BitSet) -> Row {
   rest
 }
 
-// Adds a row that has none of the present pivots, and makes one of its bits a pivot.
-pub fn Echelon.add(edit self, pivot: Size, take added: Row) {
-  for _, edit row in @rows {
-    if row.bits.has(pivot) { row.xor(added) }
+// Returns the bits that are a combination of the rows by themselves, in no particular order.
+pub fn Echelon.solved_bits(self) -> List<Size> {
+  @rows.filter_map((pivot, row) => if row.is_solved(pivot) { pivot } else { none })
+}
+
+// Adds a row that has none of the present pivots, and makes one of its bits a pivot. Returns the
+// bits that this solves, in no particular order.
+pub fn Echelon.add(edit self, pivot: Size, take added: Row) -> List<Size> {
+  var solved = List<Size>()
+  for bit, edit row in @rows {
+    if row.bits.has(pivot) {
+      row.xor(added)
+      if row.is_solved(bit) { solved.push(bit) }
+    }
   }
 
+  if added.is_solved(pivot) { solved.push(pivot) }
   @rows[pivot] = added
+  solved
 }

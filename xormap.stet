@@ -20,9 +20,13 @@ pub data Entry { key: Bits, value: List<u8> }
 // A value, and the entries whose exclusive-or gives it, oldest first.
 pub data Answer { value: List<u8>, sources: List<Id> }
 
+// The value of the key that has only this bit.
+pub data KnownBit { bit: Size, value: List<u8> }
+
 pub type Insertion =
-  // The key had no answer. The entry is stored.
-  | new(Id)
+  // The key had no answer. The entry is stored, and these single bits, in ascending order, have
+  // just become known.
+  | new(Id, List<KnownBit>)
   // The key already had this value. The entry is stored too.
   | redundant(Id)
   // The key has the other value that's in this answer. Nothing is stored.
@@ -65,6 +69,9 @@ pub fn XorMap.get(self, key: Bits) -> Answer? {
   if rest.first_bit() is none { @answer(rest.slots) } else { none }
 }
 
+// Returns every single bit whose value is known, in ascending order.
+pub fn XorMap.known_bits(self) -> List<KnownBit> { @known(@echelon.solved_bits()) }
+
 // Stores an entry, unless it contradicts those that are already stored.
 pub fn XorMap.insert(edit self, key: Bits, value: [u8]) -> Insertion fails WrongValueSize {
   if value.size != @value_size {
@@ -76,8 +83,8 @@ pub fn XorMap.insert(edit self, key: Bits, value: [u8]) -> Insertion fails Wrong
     id = @store(key, value)
     rest.slots.add(@basis.size)
     @basis.push(id)
-    @echelon.add(pivot, rest)
-    return :new(id)
+    solved = @echelon.add(pivot, rest)
+    return :new(id, @known(solved))
   }
 
   implied = @answer(rest.slots)
@@ -95,6 +102,10 @@ fn XorMap.store(edit self, key: Bits, value: [u8]) -> Id {
 fn XorMap.answer(self, slots: BitSet) -> Answer {
   sources = slots.list().map(slot => @basis[slot])
   Answer { value: @combine_values(sources), sources }
+}
+
+fn XorMap.known(self, solved: [Size]) -> List<KnownBit> {
+  solved.sorted().map(bit => KnownBit { bit, value: @answer(@echelon.rows[bit].slots).value })
 }
 
 fn XorMap.combine_values(self, ids: [Id]) -> List<u8> {

@@ -1,12 +1,14 @@
 // Inserts an entry with a value of one byte, which has to be new.
 fn XorMap.add(edit self, bits: [Size], value: u8) -> Id {
-  :new(id) = @insert(Bits.of(bits), [value]) else panic("the entry isn't new")
+  :new(id, _) = @insert(Bits.of(bits), [value]) else panic("the entry isn't new")
   id
 }
 
 fn XorMap.at(self, bits: [Size]) -> Answer? { @get(Bits.of(bits)) }
 
 fn cited(value: u8, sources: [Id]) -> Answer { Answer { value: [value], sources } }
+
+fn known(bit: Size, value: u8) -> KnownBit { KnownBit { bit, value: [value] } }
 
 test "two entries give the value of their exclusive-or, and of nothing else" {
   var map = XorMap.new(1)
@@ -35,6 +37,25 @@ test "a contradiction names its conflicts, and isn't stored" {
   expect map.insert(Bits.of([0, 2]), [4]) == :contradictory(cited(5, [a, b]))
   expect map.size() == 3 and map.at([0, 2]) == cited(5, [a, b])
   expect map.add([8], 0) == 3
+}
+
+test "one insertion can make a whole chain of bits known" {
+  var map = XorMap.new(1)
+  expect map.insert(Bits.of([64, 200]), [0b110]) == :new(0, [])
+  expect map.insert(Bits.of([0, 64]), [0b011]) == :new(1, [])
+  expect map.known_bits() == []
+
+  all = [known(0, 0b001), known(64, 0b010), known(200, 0b100)]
+  expect map.insert(Bits.of([200]), [0b100]) == :new(2, all)
+  expect map.known_bits() == all
+}
+
+test "a bit is announced though no entry has it alone, and only once" {
+  var map = XorMap.new(1)
+  expect map.insert(Bits.of([0, 1, 2]), [7]) == :new(0, [])
+  expect map.insert(Bits.of([0, 2]), [5]) == :new(1, [known(1, 2)])
+  expect map.insert(Bits.of([1]), [2]) == :redundant(2)
+  expect map.insert(Bits.of([1, 2]), [6]) == :new(3, [known(0, 1), known(2, 4)])
 }
 
 test "the key with no bits is always zero" {
