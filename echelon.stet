@@ -56,3 +56,27 @@ pub fn Echelon.add(edit self, pivot: Size, take added: Row) -> List<Size> {
   @rows[pivot] = added
   solved
 }
+
+// Toggles the other slots in each row that cites this one.
+pub fn Echelon.substitute(edit self, slot: Size, others: BitSet) {
+  for _, edit row in @rows {
+    if row.slots.has(slot) { row.slots.toggle_all(others) }
+  }
+}
+
+// Forgets whatever can't be made without this slot. One row that cites it is given up, and cancels
+// it from the rest. That row's pivot becomes an ordinary bit, and the other pivots are untouched.
+pub fn Echelon.drop_slot(edit self, slot: Size) {
+  dropped = @rows.swap_remove(@pivot_citing(slot)) else panic("a pivot has a row")
+  for _, edit row in @rows {
+    if row.slots.has(slot) { row.xor(dropped) }
+  }
+}
+
+fn Echelon.pivot_citing(self, slot: Size) -> Size {
+  for pivot, row in @rows {
+    if row.slots.has(slot) { return pivot }
+  }
+
+  panic("some row cites each occupied slot")
+}

@@ -27,7 +27,7 @@ pub type Insertion =
   // The key had no answer. The entry is stored, and these single bits, in ascending order, have
   // just become known.
   | new(Id, List<KnownBit>)
-  // The key already had this value. The entry is stored too.
+  // The key already had this value. The entry is stored, and can stand in for one that's removed.
   | redundant(Id)
   // The key has the other value that's in this answer. Nothing is stored.
   | contradictory(Answer)
@@ -44,14 +44,24 @@ pub type XorMap {
   pub readonly value_size: Size,
   entries: Map<Id, Entry>,
   next_id: Id,
-  // The entries that answers cite, whose keys are independent. A position here is called a slot.
-  basis: List<Id>,
+  // The entries that answers cite, whose keys are independent. A position here is called a slot,
+  // and is reused after a removal, so that sets of slots don't grow as ids do.
+  basis: List<Id?>,
+  // The other entries, each with the slots of those that combine to it.
+  spares: Map<Id, BitSet>,
   echelon: Echelon,
 }
 
 // Returns an empty map, each of whose values will have this many bytes.
 pub fn XorMap.new(value_size: Size) -> XorMap {
-  XorMap { value_size, entries: Map(), next_id: 0, basis: [], echelon: Echelon.new() }
+  XorMap {
+    value_size,
+    entries: Map(),
+    next_id: 0,
+    basis: [],
+    spares: Map(),
+    echelon: Echelon.new(),
+  }
 }
 
 // Returns the number of entries, including the redundant ones.
@@ -59,6 +69,9 @@ pub fn XorMap.size(self) -> Size { @entries.size }
 
 // Returns the number of independent entries. The map has answers for 2^rank keys.
 pub fn XorMap.rank(self) -> Size { @echelon.rows.size }
+
+// Returns the ids of all the entries, oldest first.
+pub fn XorMap.ids(self) -> List<Id> { @entries.keys().sorted() }
 
 // Returns an entry as it was inserted, or none if it isn't in the map.
 pub fn XorMap.entry(self, id: Id) -> read Entry? { @entries.get(id) }
@@ -81,15 +94,61 @@ pub fn XorMap.insert(edit self, key: Bits, value: [u8]) -> Insertion fails Wrong
   var rest = @echelon.reduce(key)
   if rest.first_bit() is some(pivot) {
     id = @store(key, value)
-    rest.slots.add(@basis.size)
-    @basis.push(id)
+    rest.slots.add(occupy_slot(edit @basis, id))
     solved = @echelon.add(pivot, rest)
     return :new(id, @known(solved))
   }
 
   implied = @answer(rest.slots)
   if implied.value != value { return :contradictory(implied) }
-  :redundant(@store(key, value))
+  id = @store(key, value)
+  @spares[id] = rest.slots
+  :redundant(id)
+}
+
+// Takes an entry out and returns it, or returns none if it isn't in the map. Whatever follows from
+// the other entries is still found.
+pub fn XorMap.remove(edit self, id: Id) -> Entry? {
+  entry = try @entries.swap_remove(id)
+  if @spares.swap_remove(id) is not none { return entry }
+
+  slot = @basis.find(id) else panic("an entry that isn't a spare has a slot")
+  if newest_spare_using(@spares, slot) is some(heir) {
+    @promote(heir, slot)
+  } else {
+    @basis[slot] = none
+    @echelon.drop_slot(slot)
+  }
+
+  entry
+}
+
+// Gives a slot to a spare that used it. The slot's old entry is the exclusive-or of the spare and
+// the spare's other sources, so whatever cited it now cites those as well.
+fn XorMap.promote(edit self, heir: Id, slot: Size) {
+  var others = @spares.swap_remove(heir) else panic("the heir is a spare")
+  others.remove(slot)
+  @basis[slot] = heir
+  @echelon.substitute(slot, others)
+  for _, edit slots in @spares {
+    if slots.has(slot) { slots.toggle_all(others) }
+  }
+}
+
+// Any spare that uses the slot could take it. The newest suits callers who remove their oldest
+// entries, since it puts off the next of these searches for longest.
+fn newest_spare_using(spares: Map<Id, BitSet>, slot: Size) -> Id? {
+  spares.filter_map((id, slots) => if slots.has(slot) { id } else { none }).max()
+}
+
+fn occupy_slot(edit basis: List<Id?>, id: Id) -> Size {
+  if basis.find(none) is some(slot) {
+    basis[slot] = id
+    return slot
+  }
+
+  basis.push(id)
+  basis.size - 1
 }
 
 fn XorMap.store(edit self, key: Bits, value: [u8]) -> Id {
@@ -100,7 +159,8 @@ fn XorMap.store(edit self, key: Bits, value: [u8]) -> Id {
 }
 
 fn XorMap.answer(self, slots: BitSet) -> Answer {
-  sources = slots.list().map(slot => @basis[slot])
+  var sources = slots.list().map(slot => @basis[slot] else panic("a cited slot is occupied"))
+  sources.sort()
   Answer { value: @combine_values(sources), sources }
 }
 

@@ -99,3 +99,66 @@ test "a value of the wrong size is refused" {
 
 expect "{WrongValueSize { expected: 2, actual: 1 }}"
   == "the value's size is 1, and the map's value size is 2"
+
+test "a removal forgets what needed the entry, and keeps the rest" {
+  var map = XorMap.new(1)
+  a = map.add([0], 1)
+  b = map.add([0, 1], 3)
+  c = map.add([1, 2], 6)
+  expect map.remove(a) is some(entry) and entry.key.list() == [0] and entry.value == [1]
+  expect map.known_bits() == [] and map.ids() == [b, c] and map.rank() == 2
+  expect map.at([0, 2]) == cited(5, [b, c])
+
+  // The bits are announced again, and may have other values now.
+  expect map.insert(Bits.of([2]), [0]) == :new(3, [known(0, 5), known(1, 6), known(2, 0)])
+  expect map.at([0]) == cited(5, [b, c, 3])
+}
+
+test "a redundant entry stands in for one that's removed" {
+  var map = XorMap.new(1)
+  a = map.add([0], 1)
+  b = map.add([1], 2)
+  expect map.insert(Bits.of([0, 1]), [3]) == :redundant(2)
+  expect map.insert(Bits.of([0]), [1]) == :redundant(3)
+  _ = map.remove(a)
+  _ = map.remove(b)
+  expect map.at([1]) == cited(2, [2, 3])
+  _ = map.remove(3)
+  expect map.at([0]) is none and map.at([0, 1]) == cited(3, [2])
+}
+
+test "a redundant entry that was removed doesn't stand in" {
+  var map = XorMap.new(1)
+  a = map.add([0], 1)
+  expect map.insert(Bits.of([0]), [1]) == :redundant(1)
+  _ = map.remove(1)
+  _ = map.remove(a)
+  expect map.at([0]) is none and map.size() == 0
+}
+
+test "an id finds nothing once its entry is removed" {
+  var map = XorMap.new(1)
+  a = map.add([0], 1)
+  _ = map.remove(a)
+  b = map.add([0], 2)
+  expect map.entry(a) is none and map.remove(a) is none and map.remove(-1) is none
+  expect map.at([0]) == cited(2, [b])
+}
+
+test "a contradiction isn't remembered" {
+  var map = XorMap.new(1)
+  a = map.add([0], 1)
+  expect map.insert(Bits.of([0]), [2]) is :contradictory(_)
+  _ = map.remove(a)
+  expect map.at([0]) is none
+}
+
+test "a steady turnover of entries needs no more slots" {
+  var map = XorMap.new(1)
+  for bit in 0..300 {
+    id = map.add([bit, bit + 1], 1)
+    if id >= 3 { _ = map.remove(id - 3) }
+  }
+
+  expect map.basis.size == 4
+}
