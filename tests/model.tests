@@ -1,0 +1,148 @@
+// Compares the map with a model that does no elimination: it lists every combination of its
+// entries. After each step, every possible key is looked up.
+import random
+import xormap { Answer, Bits, Id, KnownBit, XorMap }
+
+// The model's keys are masks of five bits, which stand for these bits in different words.
+const positions: List<Size> = [0, 1, 63, 64, 200]
+const key_count = 32
+
+type Mask = Int where 0 <= it < key_count
+data Fact { id: Id, mask: Int, value: u16 }
+
+type Step =
+  // Inserts the key with this value, which is usually a contradiction if the key is known.
+  | insert(Mask, u16)
+  // The same, but with the implied value if there is one.
+  | agree(Mask, u16)
+  | remove_present(u8)
+  // The id may be present, removed or never given out.
+  | remove_id(u8)
+
+type Pair { map: XorMap = XorMap.new(2), facts: List<Fact> = [], stored: Int = 0 }
+
+fn bits_of(mask: Int) -> Bits {
+  var bits = Bits.new()
+  for index, position in positions {
+    if (mask >> index) % 2 == 1 { bits.add(position) }
+  }
+
+  bits
+}
+
+// Returns the value of every key that some of the facts combine to.
+fn closure(facts: [Fact]) -> Map<Int, u16> {
+  var values = Map.of_pairs([(0, u16(0))])
+  for fact in facts {
+    for known in values.entry_list() { values[known.key ^ fact.mask] = known.value ^ fact.value }
+  }
+
+  values
+}
+
+// Returns the single bits that have a value after a change, and had none before.
+fn gained_bits(before: Map<Int, u16>, after: Map<Int, u16>) -> List<KnownBit> {
+  var gained = List<KnownBit>()
+  for index, bit in positions {
+    if after.get(1 << index) is some(value) and not before.has(1 << index) {
+      gained.push(KnownBit { bit, value: value.le_bytes() })
+    }
+  }
+
+  gained
+}
+
+fn Pair.expect_answer(self, answer: Answer, mask: Int, value: u16) {
+  expect answer.value == value.le_bytes()
+
+  var combined = (0, u16(0))
+  for at, id in answer.sources {
+    expect at == 0 or answer.sources[at - 1] < id
+    fact = @facts.first_where(each => each.id == id) else panic("a cited entry isn't in the map")
+    combined = (combined.0 ^ fact.mask, combined.1 ^ fact.value)
+  }
+
+  expect combined == (mask, value)
+}
+
+fn Pair.answers(self) -> List<Answer?> {
+  List.filled_by(key_count, mask => @map.get(bits_of(mask)))
+}
+
+fn Pair.insert(edit self, mask: Int, value: u16) {
+  before = closure(@facts)
+  answers = @answers()
+  insertion = @map.insert(bits_of(mask), value.le_bytes())
+  if before.get(mask) is some(implied) and implied != value {
+    :contradictory(conflict) = insertion else panic("a contradiction was accepted")
+    @expect_answer(conflict, mask, implied)
+    expect @answers() == answers
+    return
+  }
+
+  id = Id(@stored)
+  @stored += 1
+  @facts.push(Fact { id, mask, value })
+  if before.has(mask) {
+    expect insertion == :redundant(id)
+  } else {
+    expect insertion == :new(id, gained_bits(before, closure(@facts)))
+  }
+}
+
+fn Pair.remove(edit self, id: Id) {
+  removed = @map.remove(id).map(entry => (entry.key.list(), entry.value))
+  fact = @facts.first_where(each => each.id == id)
+  expect removed == fact.map(each => (bits_of(each.mask).list(), each.value.le_bytes().list()))
+  expect @map.entry(id) is none
+  @facts.retain(each => each.id != id)
+}
+
+fn Pair.expect_agreement(self) {
+  values = closure(@facts)
+  for mask, answer in @answers() {
+    expect (answer is not none) == values.has(mask)
+    if answer is some(found) { @expect_answer(found, mask, values[mask]) }
+  }
+
+  expect @map.known_bits() == gained_bits(Map(), values)
+  expect 1 << @map.rank() == values.size
+  expect @map.size() == @facts.size and @map.ids() == @facts.map(fact => fact.id)
+  for fact in @facts {
+    expect @map.entry(fact.id) is some(entry)
+      and entry.key.list() == bits_of(fact.mask).list()
+      and entry.value == fact.value.le_bytes()
+  }
+}
+
+fn Pair.run(edit self, step: Step) {
+  match step {
+    :insert(mask, value) => @insert(mask, value)
+    :agree(mask, value) => @insert(mask, closure(@facts).get(mask) else value)
+    :remove_present(pick) => if not @facts.is_empty() { @remove(@facts[pick % @facts.size].id) }
+    :remove_id(number) => @remove(Id(number))
+  }
+
+  @expect_agreement()
+}
+
+test "the map agrees with a list of every combination" (steps: List<Step>) {
+  var pair = Pair {}
+  for step in steps { pair.run(step) }
+}
+
+// Generated lists are short. This hovers around the given size, so that slots are reused and
+// redundant entries stand in many times over.
+test "it still agrees after a long turnover" {
+  usual_size = each(3, 5, 8)
+  var pair = Pair {}, rng = random.new(usual_size)
+  for _ in 0..400 {
+    if rng.below(2 * usual_size) < pair.facts.size {
+      pair.run(:remove_present(u8.wrap(rng.next())))
+    } else {
+      mask = rng.below(key_count)
+      value = u16.wrap(rng.next())
+      pair.run(if rng.chance(0.2) { :insert(mask, value) } else { :agree(mask, value) })
+    }
+  }
+}
