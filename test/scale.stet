@@ -1,0 +1,89 @@
+// Runs the map at real sizes, checks what it answers, and prints how long each load takes.
+import random
+import xormap { Bits, Id, XorMap }
+
+fn check(holds: Bool, what: Str) {
+  if not holds { panic("expected that {what}") }
+}
+
+// A random mix of the first `width` bits, where `width` is a multiple of 64.
+fn random_key(edit rng: random.Rng, width: Size) -> Bits {
+  Bits.of_words(List.filled_by(width / 64, _ => rng.next()))
+}
+
+fn mix(packets: [List<u8>], key: Bits) -> List<u8> {
+  var value = List.filled(packets[0].size, u8(0))
+  for bit in key.iter() {
+    packet = packets[bit]
+    for at in 0..value.size { value[at] ^= packet[at] }
+  }
+
+  value
+}
+
+// Decodes packets from random mixes of them, and then removes half of the mixes.
+fn dense_decoding(count: Size, packet_size: Size) {
+  var rng = random.new(1)
+  packets = List.filled_by(count, _ => rng.bytes(packet_size))
+  keys = List.filled_by(count + 64, _ => random_key(edit rng, count))
+  values = keys.map(key => mix(packets, key))
+  var map = XorMap.new(packet_size), recovered = 0
+  timed("decode {count} packets of {packet_size} bytes", () => {
+    for at, key in keys {
+      :new(_, known) = map.insert(key, values[at]) else continue
+      check(known.all(each => each.value == packets[each.bit]), "packets are recovered intact")
+      recovered += known.size
+    }
+  })
+
+  check(recovered == count and map.size() == keys.size, "each packet is announced once")
+  timed("  remove half of the entries", () => {
+    for number in 0..count / 2 { _ = map.remove(Id(number)) }
+  })
+
+  timed("  look up every key", () => {
+    for at, key in keys {
+      expected = if at >= count / 2 { some(values[at]) } else { none }
+      check(map.get(key)?.value == expected, "just the remaining entries are found")
+    }
+  })
+}
+
+// Each insertion rewrites every row, and nothing is known until the last one.
+fn long_chain(length: Size) {
+  var map = XorMap.new(1)
+  timed("solve a chain of {length} bits", () => {
+    for bit in 1..length { _ = map.insert(Bits.of([bit - 1, bit]), [1]) }
+    :new(_, known) = map.insert(Bits.of([0]), [0]) else panic("expected a new entry")
+    check(known.size == length, "the whole chain is announced")
+    check(known.all(each => each.value == [u8(each.bit % 2)]), "its values alternate")
+  })
+}
+
+// Nearly every entry is redundant, and the oldest is removed to make room for each new one.
+fn sliding_window(insertions: Size, window: Size) {
+  var rng = random.new(2), map = XorMap.new(8)
+  timed("slide a window of {window} over {insertions} entries of 64 bits", () => {
+    for number in 0..insertions {
+      word = rng.next()
+      _ = map.insert(Bits.of_words([word]), word.le_bytes())
+      if number >= window { _ = map.remove(Id(number - window)) }
+    }
+  })
+
+  check(map.size() == window and map.rank() == 64, "the window still determines every bit")
+  check(map.known_bits().all(each => each.value.le64(0) == u64(1) << each.bit), "values are right")
+}
+
+fn timed<E>(what: Str, work: fn() fails E) fails E {
+  start = Clock.monotonic()
+  work()
+  Console.print("{what}: {(Clock.monotonic() - start).ms()} ms")
+}
+
+fn main() {
+  dense_decoding(1024, 1400)
+  dense_decoding(4096, 16)
+  long_chain(4096)
+  sliding_window(300_000, 100_000)
+}
