@@ -1,6 +1,10 @@
 // Gauss-Jordan elimination on bit vectors. It knows the map's independent entries only by their
 // slot numbers, and never sees a value.
+part proofs/rows
+
 import bitset { BitSet }
+import ./proofs/sums { Held, are_occupied, members, sum }
+import ./xormap { Entry, Place }
 
 // A bit vector, and the slots of the entries whose keys combine to it.
 pub data Row { bits: BitSet, slots: BitSet }
@@ -14,23 +18,49 @@ fn Row.is_solved(self, pivot: Size) -> Bool {
 }
 
 fn Row.xor(edit self, other: Row) {
+  claim @is_xor_of(old self, other)
+
   @bits.toggle_all(other.bits)
   @slots.toggle_all(other.slots)
 }
 
 // Each row is stored under its pivot, which is a bit that it has and no other row does.
-pub type Echelon { pub readonly rows: Map<Size, Row> }
+pub type Echelon { pub readonly rows: Map<Size, Row>, pub readonly held: ProofOnly<Held> }
+  claim are_reduced(@rows)
+  claim every _, row in @rows { row.is_sum(@held) }
 
-pub fn Echelon.new() -> Echelon { Echelon { rows: Map() } }
+pub fn Echelon.new() -> Echelon {
+  claim result.rows.size == 0 and result.held.is_empty()
+
+  Echelon { rows: Map(), held: proof_only(SpecMap<Int, Entry>()) }
+}
 
 // Cancels every pivot in a key, and returns the bits that are left and the slots that it took. No
 // bits are left exactly when the key is a combination of the rows.
 pub fn Echelon.reduce(self, key: BitSet) -> Row {
+  claim result.is_rest_of(key, @held)
+  claim every pivot, _ in @rows { not result.bits.has(pivot) }
+
   var rest = Row { bits: key, slots: BitSet.new() }
+  proof key_is_its_own_rest(rest, key, @held)
 
   // A row has no pivot but its own, so the key's own bits say which rows are needed.
-  for bit in key.list() {
-    if @rows.get(bit) is some(row) { rest.xor(row) }
+  bits = key.list()
+  prove every i in 0..bits.size {
+    every j in 0..i { bits[j] < bits[i] }
+  }
+
+  for at, bit in bits {
+    invariant rest.is_rest_of(key, @held)
+    invariant every pivot, _ in @rows {
+      rest.bits.has(pivot) == (key.has(pivot) and not bits[..at].has(pivot))
+    }
+
+    if @rows.get(bit) is some(row) {
+      spec before = rest
+      rest.xor(row)
+      proof xor_keeps_rest(rest, before, row, key, @held)
+    }
   }
 
   rest
@@ -41,15 +71,45 @@ pub fn Echelon.solved_bits(self) -> List<Size> {
   @rows.filter_map((pivot, row) => if row.is_solved(pivot) { pivot } else { none })
 }
 
-// Adds a row that has none of the present pivots, and makes one of its bits a pivot. Returns the
-// bits that this solves, in no particular order.
-pub fn Echelon.add(edit self, pivot: Size, take added: Row) -> List<Size> {
+// Adds an entry in a vacant slot, given what `reduce` left of its key, and makes one of those bits
+// a pivot. Returns the bits that this solves, in no particular order.
+pub fn Echelon.add(
+  edit self,
+  slot: Size,
+  take rest: Row,
+  pivot: Size,
+  entry: ProofOnly<Entry>,
+) -> List<Size> {
+  proved require slot < sums.slot_limit and not @held.has(slot)
+  proved require rest.is_rest_of(entry.key, @held) and rest.bits.has(pivot)
+  proved require every bit, _ in @rows { not rest.bits.has(bit) }
+  claim identical(@held, (old @held).with_entry(slot, entry))
+
+  var added = rest
+  added.slots.add(slot)
+  @held = proof_only(@held.with_entry(slot, entry))
+  proof rest_becomes_sum(added, old rest, old @held, slot, entry)
+
   var solved = List<Size>()
   for bit, edit row in @rows {
+    invariant every each, now in @rows {
+      if not _rest.has(each) and (old @rows)[each].bits.has(pivot) {
+        now.is_xor_of((old @rows)[each], added)
+      } else {
+        identical(now, (old @rows)[each])
+      }
+    }
+
     if row.bits.has(pivot) {
       row.xor(added)
       if row.is_solved(bit) { solved.push(bit) }
     }
+  }
+
+  prove every bit, row in @rows { row.is_sum(@held) } by {
+    before = (old @rows)[bit]
+    other_slot_keeps_sum(before, old @held, @held, slot)
+    if before.bits.has(pivot) { xor_keeps_sum(row, before, added, @held) }
   }
 
   if added.is_solved(pivot) { solved.push(pivot) }
@@ -57,26 +117,85 @@ pub fn Echelon.add(edit self, pivot: Size, take added: Row) -> List<Size> {
   solved
 }
 
-// Toggles the other slots in each row that cites this one.
-pub fn Echelon.substitute(edit self, slot: Size, others: BitSet) {
-  for _, edit row in @rows {
-    if row.slots.has(slot) { row.slots.toggle_all(others) }
+// Puts another entry in a slot. It's the exclusive-or of the slot's old entry and those in the
+// other slots given, so each row that cites the slot has those toggled.
+pub fn Echelon.substitute(edit self, slot: Size, others: BitSet, entry: ProofOnly<Entry>) {
+  proved require sums.can_replace(@held, slot, others, entry)
+  claim identical(@held, (old @held).with_entry(slot, entry))
+
+  @held = proof_only(@held.with_entry(slot, entry))
+  for _, edit row in @rows { recite(edit row.slots, slot, others) }
+
+  prove every bit, row in @rows { row.is_sum(@held) } by {
+    sums.replacing_keeps_sum(old @held, slot, others, entry, (old @rows)[bit].slots, row.slots)
   }
+}
+
+pub fn recite(edit slots: BitSet, slot: Size, others: BitSet) {
+  claim sums.is_recited(slots, old slots, slot, others)
+
+  if slots.has(slot) { slots.toggle_all(others) }
 }
 
 // Forgets whatever can't be made without this slot. One row that cites it is given up, and cancels
 // it from the rest. That row's pivot becomes an ordinary bit, and the other pivots are untouched.
 pub fn Echelon.drop_slot(edit self, slot: Size) {
+  proved require slot < sums.slot_limit
+  claim identical(@held, (old @held).without(slot))
+
   dropped = @rows.swap_remove(@pivot_citing(slot)) else panic("a pivot has a row")
+  @held = proof_only(@held.without(slot))
   for _, edit row in @rows {
+    invariant every each, now in @rows {
+      if not _rest.has(each) and (old @rows)[each].slots.has(slot) {
+        now.is_xor_of((old @rows)[each], dropped)
+      } else {
+        identical(now, (old @rows)[each])
+      }
+    }
+
     if row.slots.has(slot) { row.xor(dropped) }
+  }
+
+  prove every bit, row in @rows { row.is_sum(@held) } by {
+    before = (old @rows)[bit]
+    if before.slots.has(slot) { xor_keeps_sum(row, before, dropped, old @held) }
+    other_slot_keeps_sum(row, old @held, @held, slot)
   }
 }
 
 fn Echelon.pivot_citing(self, slot: Size) -> Size {
+  claim @rows.get(result) is some(row) and row.slots.has(slot)
+
   for pivot, row in @rows {
     if row.slots.has(slot) { return pivot }
   }
 
   panic("some row cites each occupied slot")
+}
+
+// The claims above are written in terms of these definitions, which are never compiled.
+
+pub spec fn are_reduced(rows: Map<Size, Row>) -> Bool {
+  every pivot, row in rows {
+    every other, _ in rows { row.bits.has(other) == (other == pivot) }
+  }
+}
+
+spec fn Row.is_xor_of(self, a: Row, b: Row) -> Bool {
+  (every bit: Int { @bits.has(bit) == (a.bits.has(bit) != b.bits.has(bit)) })
+    and every slot: Int { @slots.has(slot) == (a.slots.has(slot) != b.slots.has(slot)) }
+}
+
+// The keys of the entries that the row cites combine to its bits.
+pub spec fn Row.is_sum(self, held: Held) -> Bool {
+  are_occupied(held, @slots)
+    and every bit: Int { @bits.has(bit) == sum(held, members(@slots), :key_bit(bit)) }
+}
+
+// The keys of the entries that the row cites, and this key, combine to its bits.
+pub spec fn Row.is_rest_of(self, key: BitSet, held: Held) -> Bool {
+  are_occupied(held, @slots) and every bit: Int {
+    @bits.has(bit) == (key.has(bit) != sum(held, members(@slots), :key_bit(bit)))
+  }
 }

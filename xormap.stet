@@ -6,8 +6,11 @@
 
 pub module
 
+part proofs/entries
+
 import bitset { BitSet }
-import ./echelon { Echelon }
+import ./echelon { Echelon, Row }
+import ./proofs/sums { Held, are_occupied, members, sum }
 
 // A key is the set of the positions of its 1 bits, so `Bits.of([0, 2])` is binary 101.
 pub type Bits = BitSet
@@ -51,9 +54,17 @@ pub type XorMap {
   spares: Map<Id, BitSet>,
   echelon: Echelon,
 }
+  claim every id, entry in @entries { id < @next_id and entry.value.size == @value_size }
+  claim every id, _ in @entries { @spares.has(id) != @basis.has(id) }
+  claim fills_slots(@basis, @entries, @echelon.held)
+  claim every id, slots in @spares {
+    @entries.has(id) and is_sum_of(@entries[id], slots, @echelon.held)
+  }
 
 // Returns an empty map, each of whose values will have this many bytes.
 pub fn XorMap.new(value_size: Size) -> XorMap {
+  claim result.value_size == value_size and every id: Id { result.entry(id) is none }
+
   XorMap {
     value_size,
     entries: Map(),
@@ -78,6 +89,8 @@ pub fn XorMap.entry(self, id: Id) -> read Entry? { @entries.get(id) }
 
 // Returns the value that the entries imply for a key, or none if no combination of them gives it.
 pub fn XorMap.get(self, key: Bits) -> Answer? {
+  claim if result is some(answer) { @combines_to(answer.sources, key, answer.value) }
+
   rest = @echelon.reduce(key)
   if rest.first_bit() is none { @answer(rest.slots) } else { none }
 }
@@ -87,57 +100,128 @@ pub fn XorMap.known_bits(self) -> List<KnownBit> { @known(@echelon.solved_bits()
 
 // Stores an entry, unless it contradicts those that are already stored.
 pub fn XorMap.insert(edit self, key: Bits, value: [u8]) -> Insertion fails WrongValueSize {
+  claim fails == (value.size != old @value_size)
+  claim if fails { identical(self, old self) }
+  claim if succeeds {
+    match result {
+      :new(id, _) | :redundant(id) => @has_gained(old self, id, key, value)
+      :contradictory(conflict) => identical(self, old self)
+        and conflict.value != value
+        and @combines_to(conflict.sources, key, conflict.value)
+    }
+  }
+
   if value.size != @value_size {
     fail WrongValueSize { expected: @value_size, actual: value.size }
   }
 
-  var rest = @echelon.reduce(key)
+  rest = @echelon.reduce(key)
   if rest.first_bit() is some(pivot) {
-    id = @store(key, value)
-    rest.slots.add(occupy_slot(edit @basis, id))
-    solved = @echelon.add(pivot, rest)
+    (id, solved) = @add_to_basis(Entry { key, value }, rest, pivot)
     return :new(id, @known(solved))
   }
 
   implied = @answer(rest.slots)
   if implied.value != value { return :contradictory(implied) }
-  id = @store(key, value)
-  @spares[id] = rest.slots
-  :redundant(id)
+  :redundant(@add_spare(Entry { key, value }, rest.slots))
+}
+
+// Returns the entry's id, and the bits that it solves.
+fn XorMap.add_to_basis(
+  edit self,
+  take entry: Entry,
+  take rest: Row,
+  pivot: Size,
+) -> (Id, List<Size>) {
+  proved require entry.value.size == @value_size
+  proved require rest.is_rest_of(entry.key, @echelon.held) and rest.bits.has(pivot)
+  proved require every bit, _ in @echelon.rows { not rest.bits.has(bit) }
+  claim @has_gained(old self, result.0, old entry.key, old entry.value)
+
+  id = @next_id
+  @next_id += 1
+  slot = occupy_slot(edit @basis, id)
+  solved = @echelon.add(slot, rest, pivot, proof_only(entry))
+  @entries[id] = entry
+  prove every spare, slots in @spares { is_sum_of(@entries[spare], slots, @echelon.held) } by {
+    other_slot_keeps_spare(@entries[spare], slots, old @echelon.held, @echelon.held, slot)
+  }
+
+  (id, solved)
+}
+
+fn XorMap.add_spare(edit self, take entry: Entry, take slots: BitSet) -> Id {
+  proved require entry.value.size == @value_size and is_sum_of(entry, slots, @echelon.held)
+  claim @has_gained(old self, result, old entry.key, old entry.value)
+
+  id = @next_id
+  @next_id += 1
+  @spares[id] = slots
+  @entries[id] = entry
+  id
 }
 
 // Takes an entry out and returns it, or returns none if it isn't in the map. Whatever follows from
 // the other entries is still found.
 pub fn XorMap.remove(edit self, id: Id) -> Entry? {
+  claim identical(result, (old @entries).get(id)) and @entry(id) is none
+  claim @keeps_all_but(old self, id)
+
   entry = try @entries.swap_remove(id)
   if @spares.swap_remove(id) is not none { return entry }
 
   slot = @basis.find(id) else panic("an entry that isn't a spare has a slot")
-  if newest_spare_using(@spares, slot) is some(heir) {
-    @promote(heir, slot)
+  if take_heir(edit @spares, slot) is some((heir, others)) {
+    proof heir_can_replace(@entries[heir], (old @spares)[heir], others, @echelon.held, slot)
+    @basis[slot] = heir
+    @echelon.substitute(slot, others, proof_only(@entries[heir]))
+    prove every spare, slots in @spares { is_sum_of(@entries[spare], slots, @echelon.held) } by {
+      sums.replacing_keeps_sum(
+        old @echelon.held,
+        slot,
+        others,
+        @entries[heir],
+        (old @spares)[spare],
+        slots,
+      )
+    }
   } else {
     @basis[slot] = none
     @echelon.drop_slot(slot)
+    prove every spare, slots in @spares { is_sum_of(@entries[spare], slots, @echelon.held) } by {
+      other_slot_keeps_spare(@entries[spare], slots, old @echelon.held, @echelon.held, slot)
+    }
   }
 
   entry
 }
 
-// Gives a slot to a spare that used it. The slot's old entry is the exclusive-or of the spare and
-// the spare's other sources, so whatever cited it now cites those as well.
-fn XorMap.promote(edit self, heir: Id, slot: Size) {
-  var others = @spares.swap_remove(heir) else panic("the heir is a spare")
-  others.remove(slot)
-  @basis[slot] = heir
-  @echelon.substitute(slot, others)
-  for _, edit slots in @spares {
-    if slots.has(slot) { slots.toggle_all(others) }
+// Takes out a spare that uses the slot, to be its next entry, and returns it with its other slots.
+// The slot's old entry is the exclusive-or of all those, so the spares that used it now use them.
+fn take_heir(edit spares: Map<Id, BitSet>, slot: Size) -> (Id, BitSet)? {
+  claim match result {
+    none => identical(spares, old spares) and every _, slots in spares { not slots.has(slot) }
+    some((heir, others)) => (old spares).has(heir)
+      and is_split((old spares)[heir], slot, others)
+      and (every id: Id { spares.has(id) == (id != heir and (old spares).has(id)) })
+      and every id, slots in spares { sums.is_recited(slots, (old spares)[id], slot, others) }
   }
+
+  heir = try newest_spare_using(spares, slot)
+  var others = spares.swap_remove(heir) else panic("the heir is a spare")
+  others.remove(slot)
+  for _, edit slots in spares { echelon.recite(edit slots, slot, others) }
+  (heir, others)
 }
 
 // Any spare that uses the slot could take it. The newest suits callers who remove their oldest
 // entries, since it puts off the next of these searches for longest.
 fn newest_spare_using(spares: Map<Id, BitSet>, slot: Size) -> Id? {
+  claim if result is some(id) { spares.has(id) and spares[id].has(slot) }
+  claim if result is none {
+    every _, slots in spares { not slots.has(slot) }
+  }
+
   spares.filter_map((id, slots) => if slots.has(slot) { id } else { none }).max()
 }
 
@@ -151,16 +235,21 @@ fn occupy_slot(edit basis: List<Id?>, id: Id) -> Size {
   basis.size - 1
 }
 
-fn XorMap.store(edit self, key: Bits, value: [u8]) -> Id {
-  id = @next_id
-  @next_id += 1
-  @entries[id] = Entry { key, value }
-  id
-}
-
 fn XorMap.answer(self, slots: BitSet) -> Answer {
-  var sources = slots.list().map(slot => @basis[slot] else panic("a cited slot is occupied"))
+  proved require are_occupied(@echelon.held, slots)
+  claim result.value.size == @value_size and every id in result.sources { @entries.has(id) }
+  claim every place: Place {
+    combined_bit(@entries, result.sources, place) == sum(@echelon.held, members(slots), place)
+  }
+
+  claim values_combine_to(@entries, result.sources, result.value)
+
+  cited = slots.list()
+  var sources = cited.map(slot => @basis[slot] else panic("a cited slot is occupied"))
+  spec unsorted = sources
+  proof ids_combine_as_slots(@entries, @echelon.held, members(slots), cited, unsorted)
   sources.sort()
+  proof order_is_ignored(@entries, sources, unsorted)
   Answer { value: @combine_values(sources), sources }
 }
 
@@ -169,13 +258,83 @@ fn XorMap.known(self, solved: [Size]) -> List<KnownBit> {
 }
 
 fn XorMap.combine_values(self, ids: [Id]) -> List<u8> {
+  proved require every id in ids { @entries.has(id) }
+  claim result.size == @value_size and values_combine_to(@entries, ids, result)
+
   var value = List.filled(@value_size, u8(0))
-  for id in ids { xor_bytes(edit value, @entries[id].value) }
+  for done, id in ids {
+    invariant value.size == @value_size and values_combine_to(@entries, ids[..done], value)
+
+    spec before = value
+    xor_bytes(edit value, @entries[id].value)
+    proof one_more_value(@entries, ids[..done + 1], before, value)
+  }
+
   value
 }
 
 simd fn xor_bytes(edit target: [u8], other: [u8]) {
   require other.size == target.size
+  claim every at, byte in target { byte == (old target)[at] ^ other[at] }
 
   for at in 0..target.size { target[at] ^= other[at] }
+}
+
+// The claims above are written in terms of these definitions, which are never compiled.
+
+// One bit of an entry: a position in its key, or a byte of its value and a bit of that byte.
+pub type Place = key_bit(Int) | value_bit(Int, BitInByte)
+pub type BitInByte = Int where 0 <= it < 8
+
+pub spec fn has_bit(key: Bits, value: [u8], place: Place) -> Bool {
+  match place {
+    :key_bit(bit) => key.has(bit)
+    :value_bit(at, bit) => value_has(value, at, bit)
+  }
+}
+
+pub spec fn value_has(value: [u8], at: Int, bit: BitInByte) -> Bool {
+  0 <= at < value.size and ((value[at] >> bit) & 1) == 1
+}
+
+// A bit is set in the exclusive-or of some entries if an odd number of them have it.
+pub spec fn combined_bit(entries: Map<Id, Entry>, ids: [Id], place: Place) -> Bool {
+  ids.count(id => entries.get(id) is some(entry) and has_bit(entry.key, entry.value, place)) % 2
+    == 1
+}
+
+spec fn values_combine_to(entries: Map<Id, Entry>, ids: [Id], value: [u8]) -> Bool {
+  every at: Int {
+    every bit: BitInByte {
+      value_has(value, at, bit) == combined_bit(entries, ids, :value_bit(at, bit))
+    }
+  }
+}
+
+// These entries are all in the map, and their keys combine to this one.
+pub spec fn XorMap.gives_key(self, ids: [Id], key: Bits) -> Bool {
+  (every id in ids { @entries.has(id) })
+    and every bit: Int { key.has(bit) == combined_bit(@entries, ids, :key_bit(bit)) }
+}
+
+// The same, and their values combine to this one.
+pub spec fn XorMap.combines_to(self, ids: [Id], key: Bits, value: [u8]) -> Bool {
+  @gives_key(ids, key) and value.size == @value_size and values_combine_to(@entries, ids, value)
+}
+
+// The map has the entries that it had before, and this one under the next id.
+pub spec fn XorMap.has_gained(self, before: XorMap, id: Id, key: Bits, value: [u8]) -> Bool {
+  id == before.next_id
+    and @next_id == id + 1
+    and not before.entries.has(id)
+    and @entries.get(id) is some(entry)
+    and identical(entry.key, key)
+    and entry.value == value
+    and @keeps_all_but(before, id)
+}
+
+pub spec fn XorMap.keeps_all_but(self, before: XorMap, id: Id) -> Bool {
+  @value_size == before.value_size and @next_id >= before.next_id and every other: Id {
+    other == id or identical(@entries.get(other), before.entries.get(other))
+  }
 }

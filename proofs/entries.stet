@@ -1,0 +1,128 @@
+// Ties the map's entries and ids to the slots that elimination works on.
+part of xormap
+
+// Each occupied slot holds the entry that the basis names for it, and no entry has two slots.
+spec fn fills_slots(basis: [Id?], entries: Map<Id, Entry>, held: Held) -> Bool {
+  (every slot: Int {
+    held.has(slot) == (0 <= slot < basis.size and basis[slot] is not none)
+  })
+    and (every slot, occupant in basis {
+      if occupant is some(id) { identical(held.get(slot), entries.get(id)) }
+    })
+    and every a in 0..basis.size {
+      every b in 0..a { basis[a] is none or basis[a] != basis[b] }
+    }
+}
+
+// The entries in these slots combine to this one's key and value.
+spec fn is_sum_of(entry: Entry, slots: BitSet, held: Held) -> Bool {
+  are_occupied(held, slots) and every place: Place {
+    has_bit(entry.key, entry.value, place) == sum(held, members(slots), place)
+  }
+}
+
+// The set is made of this slot and the others.
+spec fn is_split(slots: BitSet, slot: Size, others: BitSet) -> Bool {
+  slots.has(slot) and every each: Int { others.has(each) == (each != slot and slots.has(each)) }
+}
+
+proof fn other_slot_keeps_spare(
+  entry: Entry,
+  slots: BitSet,
+  held: Held,
+  new_held: Held,
+  slot: Size,
+) {
+  require slot < sums.slot_limit, is_sum_of(entry, slots, held), not slots.has(slot)
+  require every other: Int {
+    other == slot or identical(held.get(other), new_held.get(other))
+  }
+
+  claim is_sum_of(entry, slots, new_held)
+
+  sums.sum_differs_at(held, members(slots), new_held, members(slots), slot)
+}
+
+proof fn heir_can_replace(heir: Entry, slots: BitSet, others: BitSet, held: Held, slot: Size) {
+  require slot < sums.slot_limit, is_sum_of(heir, slots, held), is_split(slots, slot, others)
+  claim sums.can_replace(held, slot, others, heir)
+
+  sums.sum_differs_at(held, members(slots), held, members(others), slot)
+}
+
+proof fn one_more_id(entries: Map<Id, Entry>, ids: [Id]) {
+  require ids.size > 0, entries.has(ids[ids.size - 1])
+
+  spec last = entries[ids[ids.size - 1]]
+  claim every place: Place {
+    combined_bit(entries, ids, place)
+      == (combined_bit(entries, ids[..ids.size - 1], place) != has_bit(last.key, last.value, place))
+  }
+}
+
+proof fn one_more_value(entries: Map<Id, Entry>, ids: [Id], before: [u8], after: [u8]) {
+  require ids.size > 0, entries.has(ids[ids.size - 1])
+
+  spec last = entries[ids[ids.size - 1]].value
+
+  require before.size == last.size, after.size == last.size
+  require every at, byte in after { byte == before[at] ^ last[at] }
+  require values_combine_to(entries, ids[..ids.size - 1], before)
+
+  claim values_combine_to(entries, ids, after)
+
+  one_more_id(entries, ids)
+  prove every at: Int {
+    every bit: BitInByte {
+      value_has(after, at, bit) == (value_has(before, at, bit) != value_has(last, at, bit))
+    }
+  } by {
+    if 0 <= at < after.size { bit_of_xor(before[at], last[at], bit) }
+  }
+}
+
+proof fn bit_of_xor(a: u8, b: u8, bit: BitInByte) {
+  claim ((((a ^ b) >> bit) & 1) == 1)
+    == ((((a >> bit) & 1) == 1) != (((b >> bit) & 1) == 1)) by bits
+}
+
+proof fn order_is_ignored(entries: Map<Id, Entry>, a: [Id], b: [Id]) {
+  require is_permutation(a, b)
+  claim every place: Place {
+    combined_bit(entries, a, place) == combined_bit(entries, b, place)
+  }
+}
+
+// A list of the ids in some slots combines to the same as the slots do.
+proof fn ids_combine_as_slots(
+  entries: Map<Id, Entry>,
+  held: Held,
+  picks: SpecSet<Int>,
+  slots: [Size],
+  ids: [Id],
+) {
+  require ids.size == slots.size
+  require every i in 0..slots.size {
+    every j in 0..i { slots[j] < slots[i] }
+  }
+
+  require every slot: Int {
+    picks.has(slot) == any each in slots { each == slot }
+  }
+
+  require every at, slot in slots {
+    slot < sums.slot_limit and held.has(slot) and identical(held.get(slot), entries.get(ids[at]))
+  }
+
+  decreases slots.size
+  claim every place: Place { combined_bit(entries, ids, place) == sum(held, picks, place) }
+
+  if slots.size == 0 {
+    sums.sum_of_nothing(held, picks)
+  } else {
+    last = slots.size - 1
+    ids_combine_as_slots(entries, held, picks.without(slots[last]), slots[..last], ids[..last])
+    sums.sum_differs_at(held, picks, held, picks.without(slots[last]), slots[last])
+    one_more_id(entries, ids)
+  }
+}
