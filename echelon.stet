@@ -1,6 +1,6 @@
 // Gauss-Jordan elimination on bit vectors. It knows the map's independent entries only by their
 // slot numbers, and never sees a value.
-part proofs/rows
+part proofs/rows, proofs/independence
 
 import bitset { BitSet }
 import ./proofs/sums { Held, are_occupied, members, sum }
@@ -28,6 +28,7 @@ fn Row.xor(edit self, other: Row) {
 pub type Echelon { pub readonly rows: Map<Size, Row>, pub readonly held: ProofOnly<Held> }
   claim are_reduced(@rows)
   claim every _, row in @rows { row.is_sum(@held) }
+  claim pivots_tell_apart(@rows, @held)
 
 pub fn Echelon.new() -> Echelon {
   claim result.rows.size == 0 and result.held.is_empty()
@@ -114,6 +115,7 @@ pub fn Echelon.add(
 
   if added.is_solved(pivot) { solved.push(pivot) }
   @rows[pivot] = added
+  proof adding_tells_apart(old @rows, @rows, old @held, slot, entry, @rows[pivot], pivot)
   solved
 }
 
@@ -129,6 +131,8 @@ pub fn Echelon.substitute(edit self, slot: Size, others: BitSet, entry: ProofOnl
   prove every bit, row in @rows { row.is_sum(@held) } by {
     sums.replacing_keeps_sum(old @held, slot, others, entry, (old @rows)[bit].slots, row.slots)
   }
+
+  proof replacing_tells_apart(old @rows, @rows, old @held, slot, others, entry)
 }
 
 pub fn recite(edit slots: BitSet, slot: Size, others: BitSet) {
@@ -143,7 +147,8 @@ pub fn Echelon.drop_slot(edit self, slot: Size) {
   proved require slot < sums.slot_limit
   claim identical(@held, (old @held).without(slot))
 
-  dropped = @rows.swap_remove(@pivot_citing(slot)) else panic("a pivot has a row")
+  pivot = @pivot_citing(slot)
+  dropped = @rows.swap_remove(pivot) else panic("a pivot has a row")
   @held = proof_only(@held.without(slot))
   for _, edit row in @rows {
     invariant every each, now in @rows {
@@ -162,6 +167,8 @@ pub fn Echelon.drop_slot(edit self, slot: Size) {
     if before.slots.has(slot) { xor_keeps_sum(row, before, dropped, old @held) }
     other_slot_keeps_sum(row, old @held, @held, slot)
   }
+
+  proof dropping_tells_apart(old @rows, @rows, old @held, slot, pivot)
 }
 
 fn Echelon.pivot_citing(self, slot: Size) -> Size {
@@ -198,4 +205,17 @@ pub spec fn Row.is_rest_of(self, key: BitSet, held: Held) -> Bool {
   are_occupied(held, @slots) and every bit: Int {
     @bits.has(bit) == (key.has(bit) != sum(held, members(@slots), :key_bit(bit)))
   }
+}
+
+// Every combination of one or more entries has a pivot. So the entries are independent, and two
+// combinations that have the same pivots are the same combination.
+pub spec fn pivots_tell_apart(rows: Map<Size, Row>, held: Held) -> Bool {
+  opaque
+  every picks: SpecSet<Int> {
+    if has_no_pivot(rows, held, picks) { sums.picks_nothing(held, picks) }
+  }
+}
+
+pub spec fn has_no_pivot(rows: Map<Size, Row>, held: Held, picks: SpecSet<Int>) -> Bool {
+  every pivot, _ in rows { not sum(held, picks, :key_bit(pivot)) }
 }

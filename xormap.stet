@@ -6,7 +6,7 @@
 
 pub module
 
-part proofs/entries
+part proofs/entries, proofs/complete
 
 import bitset { BitSet }
 import ./echelon { Echelon, Row }
@@ -91,7 +91,15 @@ pub fn XorMap.entry(self, id: Id) -> read Entry? { @entries.get(id) }
 pub fn XorMap.get(self, key: Bits) -> Answer? {
   claim if result is some(answer) { @combines_to(answer.sources, key, answer.value) }
 
+  // No combination is missed, and they all have the same value.
+  claim every ids: [Id] {
+    if @gives_key(ids, key) {
+      result is some(answer) and @combines_to(ids, key, answer.value)
+    }
+  }
+
   rest = @echelon.reduce(key)
+  proof reducing_finds_all(self, key, rest)
   if rest.first_bit() is none { @answer(rest.slots) } else { none }
 }
 
@@ -104,8 +112,12 @@ pub fn XorMap.insert(edit self, key: Bits, value: [u8]) -> Insertion fails Wrong
   claim if fails { identical(self, old self) }
   claim if succeeds {
     match result {
-      :new(id, _) | :redundant(id) => @has_gained(old self, id, key, value)
+      :new(id, _) => (old self).get(key) is none and @has_gained(old self, id, key, value)
+      :redundant(id) => (old self).get(key) is some(implied)
+        and implied.value == value
+        and @has_gained(old self, id, key, value)
       :contradictory(conflict) => identical(self, old self)
+        and @get(key) == conflict
         and conflict.value != value
         and @combines_to(conflict.sources, key, conflict.value)
     }

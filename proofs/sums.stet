@@ -46,9 +46,13 @@ pub spec fn are_occupied(held: Held, slots: BitSet) -> Bool {
   }
 }
 
+pub spec fn picks_nothing(held: Held, picks: SpecSet<Int>) -> Bool {
+  every slot: Int { not (picks.has(slot) and held.has(slot)) }
+}
+
 // The sum of no entries is zero.
 pub proof fn sum_of_nothing(held: Held, picks: SpecSet<Int>) {
-  require every slot: Int { not (picks.has(slot) and held.has(slot)) }
+  require picks_nothing(held, picks)
   claim every place: Place { not sum(held, picks, place) } by {
     nothing_below(held, picks, slot_limit, place)
     unfold sum(held, picks, place)
@@ -56,7 +60,7 @@ pub proof fn sum_of_nothing(held: Held, picks: SpecSet<Int>) {
 }
 
 proof fn nothing_below(held: Held, picks: SpecSet<Int>, end: Size, place: Place) {
-  require every slot: Int { not (picks.has(slot) and held.has(slot)) }
+  require picks_nothing(held, picks)
   claim not sum_below(held, picks, end, place)
 
   if end > 0 { nothing_below(held, picks, end - 1, place) }

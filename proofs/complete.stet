@@ -1,0 +1,76 @@
+// Shows that a lookup finds every combination of the entries, including the redundant ones.
+part of xormap
+
+// The slots whose entries combine to this one.
+spec fn XorMap.slots_for(self, id: Id) -> SpecSet<Int> {
+  if @spares.get(id) is some(slots) { return members(slots) }
+  if @basis.find(id) is some(slot) { SpecSet<Int>().with_key(slot) } else { SpecSet<Int>() }
+}
+
+proof fn slots_give_entry(map: XorMap, id: Id) {
+  require map.entries.has(id)
+
+  spec entry = map.entries[id]
+  claim every place: Place {
+    sum(map.echelon.held, map.slots_for(id), place) == has_bit(entry.key, entry.value, place)
+  }
+
+  held = map.echelon.held
+  if not map.spares.has(id) and map.basis.find(id) is some(slot) {
+    sums.sum_of_nothing(held, SpecSet<Int>())
+    sums.sum_differs_at(held, SpecSet<Int>(), held, map.slots_for(id), slot)
+  }
+}
+
+spec fn XorMap.slots_for_all(self, ids: [Id]) -> SpecSet<Int> {
+  last = ids.last() else return SpecSet<Int>()
+  sums.toggled(@slots_for_all(ids[..ids.size - 1]), @slots_for(last))
+}
+
+proof fn slots_give_entries(map: XorMap, ids: [Id]) {
+  require every id in ids { map.entries.has(id) }
+  decreases ids.size
+  claim every place: Place {
+    sum(map.echelon.held, map.slots_for_all(ids), place) == combined_bit(map.entries, ids, place)
+  }
+
+  held = map.echelon.held
+  if ids.last() is some(last) {
+    earlier = ids[..ids.size - 1]
+    slots_give_entries(map, earlier)
+    slots_give_entry(map, last)
+    sums.sum_of_toggled(
+      held,
+      map.slots_for_all(earlier),
+      map.slots_for(last),
+      map.slots_for_all(ids),
+    )
+    one_more_id(map.entries, ids)
+  } else {
+    sums.sum_of_nothing(held, map.slots_for_all(ids))
+  }
+}
+
+// Any entries that combine to a key have its pivots, and so do the slots that reducing it took.
+proof fn reducing_finds_all(map: XorMap, key: Bits, rest: Row) {
+  spec held = map.echelon.held
+
+  require rest.is_rest_of(key, held)
+  require every pivot, _ in map.echelon.rows { not rest.bits.has(pivot) }
+
+  claim every ids: [Id] {
+    if map.gives_key(ids, key) {
+      every place: Place {
+        combined_bit(map.entries, ids, place) == sum(held, members(rest.slots), place)
+      }
+    }
+  } by {
+    slots_give_entries(map, ids)
+    echelon.same_pivots_same_sum(
+      map.echelon.rows,
+      held,
+      map.slots_for_all(ids),
+      members(rest.slots),
+    )
+  }
+}

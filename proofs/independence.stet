@@ -1,0 +1,135 @@
+// Lemmas on how elimination keeps a pivot in every combination of the entries.
+part of echelon
+
+// Two combinations that have the same pivots are the same in every bit of their keys and values.
+pub proof fn same_pivots_same_sum(
+  rows: Map<Size, Row>,
+  held: Held,
+  a: SpecSet<Int>,
+  b: SpecSet<Int>,
+) {
+  require pivots_tell_apart(rows, held)
+  require every pivot, _ in rows {
+    sum(held, a, :key_bit(pivot)) == sum(held, b, :key_bit(pivot))
+  }
+
+  claim every slot: Int {
+    if held.has(slot) { a.has(slot) == b.has(slot) }
+  }
+
+  claim every place: Place { sum(held, a, place) == sum(held, b, place) }
+
+  difference = sums.toggled(a, b)
+  sums.sum_of_toggled(held, a, b, difference)
+  no_pivot_no_entry(rows, held, difference)
+  sums.sum_of_nothing(held, difference)
+}
+
+pub proof fn no_pivot_no_entry(rows: Map<Size, Row>, held: Held, picks: SpecSet<Int>) {
+  require pivots_tell_apart(rows, held), has_no_pivot(rows, held, picks)
+  claim sums.picks_nothing(held, picks)
+
+  unfold pivots_tell_apart(rows, held)
+}
+
+// A combination with the new entry and none of the old pivots can only be the new row.
+proof fn adding_tells_apart(
+  rows: Map<Size, Row>,
+  new_rows: Map<Size, Row>,
+  held: Held,
+  slot: Size,
+  entry: Entry,
+  added: Row,
+  pivot: Size,
+) {
+  spec new_held = held.with_entry(slot, entry)
+
+  require pivots_tell_apart(rows, held), slot < sums.slot_limit, not held.has(slot)
+  require added.is_sum(new_held), added.slots.has(slot), added.bits.has(pivot), new_rows.has(pivot)
+  require every bit, _ in rows { new_rows.has(bit) and not added.bits.has(bit) }
+
+  claim pivots_tell_apart(new_rows, new_held)
+
+  prove every picks: SpecSet<Int> {
+    if has_no_pivot(new_rows, new_held, picks) { sums.picks_nothing(new_held, picks) }
+  } by {
+    if picks.has(slot) {
+      difference = sums.toggled(picks, members(added.slots))
+      sums.sum_of_toggled(new_held, picks, members(added.slots), difference)
+      sums.sum_differs_at(held, difference, new_held, difference, slot)
+      no_pivot_no_entry(rows, held, difference)
+      sums.sum_of_nothing(held, difference)
+      prove sum(new_held, picks, :key_bit(pivot))
+    } else {
+      sums.sum_differs_at(held, picks, new_held, picks, slot)
+      no_pivot_no_entry(rows, held, picks)
+    }
+  }
+
+  unfold pivots_tell_apart(new_rows, new_held)
+}
+
+// A combination with the new entry equals one with the entry that it replaced.
+proof fn replacing_tells_apart(
+  rows: Map<Size, Row>,
+  new_rows: Map<Size, Row>,
+  held: Held,
+  slot: Size,
+  others: BitSet,
+  entry: Entry,
+) {
+  spec new_held = held.with_entry(slot, entry)
+
+  require pivots_tell_apart(rows, held), sums.can_replace(held, slot, others, entry)
+  require every bit, _ in rows { new_rows.has(bit) }
+
+  claim pivots_tell_apart(new_rows, new_held)
+
+  prove every picks: SpecSet<Int> {
+    if has_no_pivot(new_rows, new_held, picks) { sums.picks_nothing(new_held, picks) }
+  } by {
+    sums.sum_differs_at(held, picks, new_held, picks, slot)
+    if picks.has(slot) {
+      before = sums.toggled(picks, members(others))
+      sums.sum_of_toggled(held, picks, members(others), before)
+      no_pivot_no_entry(rows, held, before)
+      prove before.has(slot)
+    } else {
+      no_pivot_no_entry(rows, held, picks)
+    }
+  }
+
+  unfold pivots_tell_apart(new_rows, new_held)
+}
+
+// The only combination whose one pivot was the dropped row's is that row, which needs the slot.
+proof fn dropping_tells_apart(
+  rows: Map<Size, Row>,
+  new_rows: Map<Size, Row>,
+  held: Held,
+  slot: Size,
+  pivot: Size,
+) {
+  spec new_held = held.without(slot)
+
+  require pivots_tell_apart(rows, held), are_reduced(rows), slot < sums.slot_limit
+  require rows.has(pivot), rows[pivot].is_sum(held), rows[pivot].slots.has(slot)
+  require every bit, _ in rows { bit == pivot or new_rows.has(bit) }
+
+  claim pivots_tell_apart(new_rows, new_held)
+
+  prove every picks: SpecSet<Int> {
+    if has_no_pivot(new_rows, new_held, picks) { sums.picks_nothing(new_held, picks) }
+  } by {
+    before = picks.without(slot)
+    sums.sum_differs_at(held, before, new_held, picks, slot)
+    if sum(held, before, :key_bit(pivot)) {
+      same_pivots_same_sum(rows, held, before, members(rows[pivot].slots))
+      prove held.has(slot) and members(rows[pivot].slots).has(slot)
+    } else {
+      no_pivot_no_entry(rows, held, before)
+    }
+  }
+
+  unfold pivots_tell_apart(new_rows, new_held)
+}
