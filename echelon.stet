@@ -4,7 +4,7 @@ part proofs/rows, proofs/independence
 
 import bitset { BitSet }
 import ./proofs/sums { Held, are_occupied, members, sum }
-import ./xormap { Entry, Place }
+import ./xormap { is_only, Entry, Place }
 
 // A bit vector, and the slots of the entries whose keys combine to it.
 pub data Row { bits: BitSet, slots: BitSet }
@@ -14,6 +14,8 @@ pub fn Row.first_bit(self) -> Size? { @bits.first_from(0) }
 // Whether the row has no bit but its pivot. A combination of several rows has several pivots, so
 // this is the only way for a single bit to be known.
 fn Row.is_solved(self, pivot: Size) -> Bool {
+  claim result == is_only(@bits, pivot)
+
   @bits.first_from(pivot + 1) is none and @first_bit() == pivot
 }
 
@@ -69,6 +71,9 @@ pub fn Echelon.reduce(self, key: BitSet) -> Row {
 
 // Returns the bits that are a combination of the rows by themselves, in no particular order.
 pub fn Echelon.solved_bits(self) -> List<Size> {
+  claim every bit: Size { result.has(bit) == solves(@rows, bit) }
+  claim are_distinct(result)
+
   @rows.filter_map((pivot, row) => if row.is_solved(pivot) { pivot } else { none })
 }
 
@@ -85,6 +90,11 @@ pub fn Echelon.add(
   proved require rest.is_rest_of(entry.key, @held) and rest.bits.has(pivot)
   proved require every bit, _ in @rows { not rest.bits.has(bit) }
   claim identical(@held, (old @held).with_entry(slot, entry))
+  claim every bit: Size {
+    result.has(bit) == (solves(@rows, bit) and not solves(old @rows, bit))
+  }
+
+  claim are_distinct(result)
 
   var added = rest
   added.slots.add(slot)
@@ -99,6 +109,12 @@ pub fn Echelon.add(
       } else {
         identical(now, (old @rows)[each])
       }
+    }
+
+    invariant are_distinct(solved)
+    invariant every each: Size {
+      solved.has(each)
+        == (solves(@rows, each) and not _rest.has(each) and (old @rows)[each].bits.has(pivot))
     }
 
     if row.bits.has(pivot) {
@@ -218,4 +234,14 @@ pub spec fn pivots_tell_apart(rows: Map<Size, Row>, held: Held) -> Bool {
 
 pub spec fn has_no_pivot(rows: Map<Size, Row>, held: Held, picks: SpecSet<Int>) -> Bool {
   every pivot, _ in rows { not sum(held, picks, :key_bit(pivot)) }
+}
+
+pub spec fn solves(rows: Map<Size, Row>, bit: Size) -> Bool {
+  rows.get(bit) is some(row) and is_only(row.bits, bit)
+}
+
+pub spec fn are_distinct(bits: [Size]) -> Bool {
+  every a in 0..bits.size {
+    every b in 0..a { bits[a] != bits[b] }
+  }
 }

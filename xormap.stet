@@ -9,7 +9,7 @@ pub module
 part proofs/entries, proofs/complete
 
 import bitset { BitSet }
-import ./echelon { Echelon, Row }
+import ./echelon { Echelon, Row, are_distinct }
 import ./proofs/sums { Held, are_occupied, members, sum }
 
 // A key is the set of the positions of its 1 bits, so `Bits.of([0, 2])` is binary 101.
@@ -98,13 +98,23 @@ pub fn XorMap.get(self, key: Bits) -> Answer? {
     }
   }
 
+  claim every bit: Size {
+    if is_only(key, bit) { (result is not none) == @knows_bit(bit) }
+  }
+
   rest = @echelon.reduce(key)
   proof reducing_finds_all(self, key, rest)
+  proof reducing_finds_bits(self, key, rest)
   if rest.first_bit() is none { @answer(rest.slots) } else { none }
 }
 
 // Returns every single bit whose value is known, in ascending order.
-pub fn XorMap.known_bits(self) -> List<KnownBit> { @known(@echelon.solved_bits()) }
+pub fn XorMap.known_bits(self) -> List<KnownBit> {
+  claim every bit: Size { lists_bit(result, bit) == @knows_bit(bit) }
+  claim @are_right(result)
+
+  @known(@echelon.solved_bits())
+}
 
 // Stores an entry, unless it contradicts those that are already stored.
 pub fn XorMap.insert(edit self, key: Bits, value: [u8]) -> Insertion fails WrongValueSize {
@@ -122,6 +132,16 @@ pub fn XorMap.insert(edit self, key: Bits, value: [u8]) -> Insertion fails Wrong
         and @combines_to(conflict.sources, key, conflict.value)
     }
   }
+
+  // Exactly the bits that have just become known are announced.
+  claim if succeeds {
+    every bit: Size {
+      (result is :new(_, known) and lists_bit(known, bit))
+        == (@knows_bit(bit) and not (old self).knows_bit(bit))
+    }
+  }
+
+  claim if succeeds and result is :new(_, known) { @are_right(known) }
 
   if value.size != @value_size {
     fail WrongValueSize { expected: @value_size, actual: value.size }
@@ -149,6 +169,11 @@ fn XorMap.add_to_basis(
   proved require rest.is_rest_of(entry.key, @echelon.held) and rest.bits.has(pivot)
   proved require every bit, _ in @echelon.rows { not rest.bits.has(bit) }
   claim @has_gained(old self, result.0, old entry.key, old entry.value)
+  claim every bit: Size {
+    result.1.has(bit) == (@knows_bit(bit) and not (old self).knows_bit(bit))
+  }
+
+  claim are_distinct(result.1)
 
   id = @next_id
   @next_id += 1
@@ -266,7 +291,20 @@ fn XorMap.answer(self, slots: BitSet) -> Answer {
 }
 
 fn XorMap.known(self, solved: [Size]) -> List<KnownBit> {
-  solved.sorted().map(bit => KnownBit { bit, value: @answer(@echelon.rows[bit].slots).value })
+  proved require are_distinct(solved) and every bit in solved { @knows_bit(bit) }
+  claim every bit: Size { lists_bit(result, bit) == solved.has(bit) }
+  claim @are_right(result)
+
+  solved.sorted().map(bit => KnownBit { bit, value: @bit_value(bit) })
+}
+
+fn XorMap.bit_value(self, bit: Size) -> List<u8> {
+  proved require @knows_bit(bit)
+  claim @implies_bit(bit, result)
+
+  answer = @answer(@echelon.rows[bit].slots)
+  prove @gives_bit(answer.sources, bit, answer.value)
+  answer.value
 }
 
 fn XorMap.combine_values(self, ids: [Id]) -> List<u8> {
@@ -349,4 +387,33 @@ pub spec fn XorMap.keeps_all_but(self, before: XorMap, id: Id) -> Bool {
   @value_size == before.value_size and @next_id >= before.next_id and every other: Id {
     other == id or identical(@entries.get(other), before.entries.get(other))
   }
+}
+
+pub spec fn is_only(key: Bits, bit: Size) -> Bool {
+  every each: Int { key.has(each) == (each == bit) }
+}
+
+// By the last claim of `get`, this is true exactly when the key with only this bit has an answer.
+pub spec fn XorMap.knows_bit(self, bit: Size) -> Bool { echelon.solves(@echelon.rows, bit) }
+
+pub spec fn lists_bit(known: [KnownBit], bit: Size) -> Bool {
+  any each in known { each.bit == bit }
+}
+
+// Each bit is listed once, in ascending order, with a value that the entries imply.
+pub spec fn XorMap.are_right(self, known: [KnownBit]) -> Bool {
+  (every at in 1..known.size { known[at - 1].bit < known[at].bit })
+    and every each in known { @implies_bit(each.bit, each.value) }
+}
+
+pub spec fn XorMap.implies_bit(self, bit: Size, value: [u8]) -> Bool {
+  any ids: [Id] { @gives_bit(ids, bit, value) }
+}
+
+// These entries are all in the map, and combine to just this bit and this value.
+pub spec fn XorMap.gives_bit(self, ids: [Id], bit: Size, value: [u8]) -> Bool {
+  (every id in ids { @entries.has(id) })
+    and (every each: Int { combined_bit(@entries, ids, :key_bit(each)) == (each == bit) })
+    and value.size == @value_size
+    and values_combine_to(@entries, ids, value)
 }

@@ -74,3 +74,26 @@ proof fn reducing_finds_all(map: XorMap, key: Bits, rest: Row) {
     )
   }
 }
+
+// A single bit that reduces to nothing has to be a pivot, and then it's the whole of that row.
+proof fn reducing_finds_bits(map: XorMap, key: Bits, rest: Row) {
+  spec held = map.echelon.held
+  spec rows = map.echelon.rows
+
+  require rest.is_rest_of(key, held), every pivot, _ in rows { not rest.bits.has(pivot) }
+
+  claim every bit: Size {
+    if is_only(key, bit) {
+      map.knows_bit(bit) == every each: Int { not rest.bits.has(each) }
+    }
+  } by {
+    if rows.get(bit) is some(row) {
+      echelon.same_pivots_same_sum(rows, held, members(row.slots), members(rest.slots))
+      prove every each: Int { rest.bits.has(each) == (key.has(each) != row.bits.has(each)) }
+    } else {
+      echelon.no_pivot_no_entry(rows, held, members(rest.slots))
+      sums.sum_of_nothing(held, members(rest.slots))
+      prove rest.bits.has(bit)
+    }
+  }
+}
