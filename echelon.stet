@@ -160,7 +160,7 @@ pub fn recite(edit slots: BitSet, slot: Size, others: BitSet) {
 // Forgets whatever can't be made without this slot. One row that cites it is given up, and cancels
 // it from the rest. That row's pivot becomes an ordinary bit, and the other pivots are untouched.
 pub fn Echelon.drop_slot(edit self, slot: Size) {
-  proved require slot < sums.slot_limit
+  proved require slot < sums.slot_limit and @held.has(slot)
   claim identical(@held, (old @held).without(slot))
 
   pivot = @pivot_citing(slot)
@@ -188,8 +188,10 @@ pub fn Echelon.drop_slot(edit self, slot: Size) {
 }
 
 fn Echelon.pivot_citing(self, slot: Size) -> Size {
+  proved require slot < sums.slot_limit and @held.has(slot)
   claim @rows.get(result) is some(row) and row.slots.has(slot)
 
+  proof some_row_cites(self, slot)
   for pivot, row in @rows {
     if row.slots.has(slot) { return pivot }
   }

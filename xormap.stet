@@ -6,6 +6,8 @@
 
 pub module
 
+must only panic explicitly
+
 part proofs/entries, proofs/complete
 
 import bitset { BitSet }
@@ -46,7 +48,8 @@ WrongValueSize is Shown {
 pub type XorMap {
   pub readonly value_size: Size,
   entries: Map<Id, Entry>,
-  next_id: Id,
+  // How many entries have ever been stored, which is also the next one's id.
+  stored_count: Size,
   // The entries that answers cite, whose keys are independent. A position here is called a slot,
   // and is reused after a removal, so that sets of slots don't grow as ids do.
   basis: List<Id?>,
@@ -54,7 +57,7 @@ pub type XorMap {
   spares: Map<Id, BitSet>,
   echelon: Echelon,
 }
-  claim every id, entry in @entries { id < @next_id and entry.value.size == @value_size }
+  claim every id, entry in @entries { Int(id) < @stored_count and entry.value.size == @value_size }
   claim every id, _ in @entries { @spares.has(id) != @basis.has(id) }
   claim fills_slots(@basis, @entries, @echelon.held)
   claim every id, slots in @spares {
@@ -68,7 +71,7 @@ pub fn XorMap.new(value_size: Size) -> XorMap {
   XorMap {
     value_size,
     entries: Map(),
-    next_id: 0,
+    stored_count: 0,
     basis: [],
     spares: Map(),
     echelon: Echelon.new(),
@@ -89,7 +92,11 @@ pub fn XorMap.entry(self, id: Id) -> read Entry? { @entries.get(id) }
 
 // Returns the value that the entries imply for a key, or none if no combination of them gives it.
 pub fn XorMap.get(self, key: Bits) -> Answer? {
+  claim never panics
+  claim terminates
   claim if result is some(answer) { @combines_to(answer.sources, key, answer.value) }
+
+  claim if result is some(answer) { is_ascending(answer.sources) }
 
   // No combination is missed, and they all have the same value.
   claim every ids: [Id] {
@@ -118,6 +125,7 @@ pub fn XorMap.known_bits(self) -> List<KnownBit> {
 
 // Stores an entry, unless it contradicts those that are already stored.
 pub fn XorMap.insert(edit self, key: Bits, value: [u8]) -> Insertion fails WrongValueSize {
+  claim terminates
   claim fails == (value.size != old @value_size)
   claim if fails { identical(self, old self) }
   claim if succeeds {
@@ -175,8 +183,8 @@ fn XorMap.add_to_basis(
 
   claim are_distinct(result.1)
 
-  id = @next_id
-  @next_id += 1
+  id = Id(@stored_count)
+  @stored_count += 1
   slot = occupy_slot(edit @basis, id)
   solved = @echelon.add(slot, rest, pivot, proof_only(entry))
   @entries[id] = entry
@@ -191,8 +199,8 @@ fn XorMap.add_spare(edit self, take entry: Entry, take slots: BitSet) -> Id {
   proved require entry.value.size == @value_size and is_sum_of(entry, slots, @echelon.held)
   claim @has_gained(old self, result, old entry.key, old entry.value)
 
-  id = @next_id
-  @next_id += 1
+  id = Id(@stored_count)
+  @stored_count += 1
   @spares[id] = slots
   @entries[id] = entry
   id
@@ -201,6 +209,8 @@ fn XorMap.add_spare(edit self, take entry: Entry, take slots: BitSet) -> Id {
 // Takes an entry out and returns it, or returns none if it isn't in the map. Whatever follows from
 // the other entries is still found.
 pub fn XorMap.remove(edit self, id: Id) -> Entry? {
+  claim never panics
+  claim terminates
   claim identical(result, (old @entries).get(id)) and @entry(id) is none
   claim @keeps_all_but(old self, id)
 
@@ -280,6 +290,7 @@ fn XorMap.answer(self, slots: BitSet) -> Answer {
   }
 
   claim values_combine_to(@entries, result.sources, result.value)
+  claim is_ascending(result.sources)
 
   cited = slots.list()
   var sources = cited.map(slot => @basis[slot] else panic("a cited slot is occupied"))
@@ -361,6 +372,10 @@ spec fn values_combine_to(entries: Map<Id, Entry>, ids: [Id], value: [u8]) -> Bo
   }
 }
 
+pub spec fn is_ascending(ids: [Id]) -> Bool {
+  every at in 1..ids.size { ids[at - 1] < ids[at] }
+}
+
 // These entries are all in the map, and their keys combine to this one.
 pub spec fn XorMap.gives_key(self, ids: [Id], key: Bits) -> Bool {
   (every id in ids { @entries.has(id) })
@@ -374,8 +389,8 @@ pub spec fn XorMap.combines_to(self, ids: [Id], key: Bits, value: [u8]) -> Bool 
 
 // The map has the entries that it had before, and this one under the next id.
 pub spec fn XorMap.has_gained(self, before: XorMap, id: Id, key: Bits, value: [u8]) -> Bool {
-  id == before.next_id
-    and @next_id == id + 1
+  Int(id) == before.stored_count
+    and @stored_count == before.stored_count + 1
     and not before.entries.has(id)
     and @entries.get(id) is some(entry)
     and identical(entry.key, key)
@@ -384,7 +399,7 @@ pub spec fn XorMap.has_gained(self, before: XorMap, id: Id, key: Bits, value: [u
 }
 
 pub spec fn XorMap.keeps_all_but(self, before: XorMap, id: Id) -> Bool {
-  @value_size == before.value_size and @next_id >= before.next_id and every other: Id {
+  @value_size == before.value_size and @stored_count >= before.stored_count and every other: Id {
     other == id or identical(@entries.get(other), before.entries.get(other))
   }
 }

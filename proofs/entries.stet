@@ -126,3 +126,18 @@ proof fn ids_combine_as_slots(
     one_more_id(entries, ids)
   }
 }
+
+// What some entries combine to doesn't depend on any other entry.
+internal proof fn others_are_unaffected(map: XorMap, before: XorMap, id: Id, others: [Id]) {
+  require map.keeps_all_but(before, id)
+  decreases others.size
+  claim if not others.has(id) {
+    every place: Place {
+      combined_bit(map.entries, others, place) == combined_bit(before.entries, others, place)
+    }
+  }
+
+  if others.size > 0 {
+    others_are_unaffected(map, before, id, others[..others.size - 1])
+  }
+}

@@ -133,3 +133,45 @@ proof fn dropping_tells_apart(
 
   unfold pivots_tell_apart(new_rows, new_held)
 }
+
+// Otherwise the rows could cancel every pivot of the slot's entry, and leave the slot picked.
+proof fn some_row_cites(echelon: Echelon, slot: Size) {
+  require slot < sums.slot_limit, echelon.held.has(slot)
+  claim not every _, row in echelon.rows { not row.slots.has(slot) }
+
+  if every _, row in echelon.rows { not row.slots.has(slot) } {
+    pivots = echelon.rows.keys()
+    canceling_keeps_slot(echelon, slot, pivots)
+    no_pivot_no_entry(echelon.rows, echelon.held, echelon.canceled(slot, pivots))
+  }
+}
+
+// The slot, and the slots of whichever rows it takes to cancel these pivots from its entry.
+spec fn Echelon.canceled(self, slot: Size, pivots: [Size]) -> SpecSet<Int> {
+  last = pivots.last() else return SpecSet<Int>().with_key(slot)
+  picks = @canceled(slot, pivots[..pivots.size - 1])
+  if sum(@held, picks, :key_bit(last)) and @rows.get(last) is some(row) {
+    sums.toggled(picks, members(row.slots))
+  } else {
+    picks
+  }
+}
+
+proof fn canceling_keeps_slot(echelon: Echelon, slot: Size, pivots: [Size]) {
+  spec picks = echelon.canceled(slot, pivots)
+
+  require every _, row in echelon.rows { not row.slots.has(slot) }
+  require every pivot in pivots { echelon.rows.has(pivot) }
+  decreases pivots.size
+
+  claim picks.has(slot) and every pivot in pivots { not sum(echelon.held, picks, :key_bit(pivot)) }
+
+  if pivots.last() is some(last) {
+    earlier = pivots[..pivots.size - 1]
+    canceling_keeps_slot(echelon, slot, earlier)
+    before = echelon.canceled(slot, earlier)
+    if sum(echelon.held, before, :key_bit(last)) {
+      sums.sum_of_toggled(echelon.held, before, members(echelon.rows[last].slots), picks)
+    }
+  }
+}
