@@ -54,6 +54,7 @@ pub fn Echelon.reduce(self, key: BitSet) -> Row {
   }
 
   for at, bit in bits {
+    // What is left is always the key, with the entries that have been cited so far taken out.
     invariant rest.is_rest_of(key, @held)
     invariant every pivot, _ in @rows {
       rest.bits.has(pivot) == (key.has(pivot) and not bits[..at].has(pivot))

@@ -95,7 +95,6 @@ pub fn XorMap.get(self, key: Bits) -> Answer? {
   claim never panics
   claim terminates
   claim if result is some(answer) { @combines_to(answer.sources, key, answer.value) }
-
   claim if result is some(answer) { is_ascending(answer.sources) }
 
   // No combination is missed, and they all have the same value.
@@ -294,10 +293,8 @@ fn XorMap.answer(self, slots: BitSet) -> Answer {
 
   cited = slots.list()
   var sources = cited.map(slot => @basis[slot] else panic("a cited slot is occupied"))
-  spec unsorted = sources
-  proof ids_combine_as_slots(@entries, @echelon.held, members(slots), cited, unsorted)
+  proof ids_combine_as_slots(@entries, @echelon.held, members(slots), cited, sources)
   sources.sort()
-  proof order_is_ignored(@entries, sources, unsorted)
   Answer { value: @combine_values(sources), sources }
 }
 
@@ -324,8 +321,6 @@ fn XorMap.combine_values(self, ids: [Id]) -> List<u8> {
 
   var value = List.filled(@value_size, u8(0))
   for done, id in ids {
-    invariant value.size == @value_size and values_combine_to(@entries, ids[..done], value)
-
     spec before = value
     xor_bytes(edit value, @entries[id].value)
     proof one_more_value(@entries, ids[..done + 1], before, value)

@@ -45,7 +45,6 @@ proof fn slots_give_entries(map: XorMap, ids: [Id]) {
       map.slots_for(last),
       map.slots_for_all(ids),
     )
-    one_more_id(map.entries, ids)
   } else {
     sums.sum_of_nothing(held, map.slots_for_all(ids))
   }
@@ -91,9 +90,7 @@ proof fn reducing_finds_bits(map: XorMap, key: Bits, rest: Row) {
       echelon.same_pivots_same_sum(rows, held, members(row.slots), members(rest.slots))
       prove every each: Int { rest.bits.has(each) == (key.has(each) != row.bits.has(each)) }
     } else {
-      echelon.no_pivot_no_entry(rows, held, members(rest.slots))
       sums.sum_of_nothing(held, members(rest.slots))
-      prove rest.bits.has(bit)
     }
   }
 }

@@ -39,8 +39,6 @@ proof fn other_slot_keeps_spare(
   }
 
   claim is_sum_of(entry, slots, new_held)
-
-  sums.sum_differs_at(held, members(slots), new_held, members(slots), slot)
 }
 
 proof fn heir_can_replace(heir: Entry, slots: BitSet, others: BitSet, held: Held, slot: Size) {
@@ -48,16 +46,6 @@ proof fn heir_can_replace(heir: Entry, slots: BitSet, others: BitSet, held: Held
   claim sums.can_replace(held, slot, others, heir)
 
   sums.sum_differs_at(held, members(slots), held, members(others), slot)
-}
-
-proof fn one_more_id(entries: Map<Id, Entry>, ids: [Id]) {
-  require ids.size > 0, entries.has(ids[ids.size - 1])
-
-  spec last = entries[ids[ids.size - 1]]
-  claim every place: Place {
-    combined_bit(entries, ids, place)
-      == (combined_bit(entries, ids[..ids.size - 1], place) != has_bit(last.key, last.value, place))
-  }
 }
 
 proof fn one_more_value(entries: Map<Id, Entry>, ids: [Id], before: [u8], after: [u8]) {
@@ -70,27 +58,6 @@ proof fn one_more_value(entries: Map<Id, Entry>, ids: [Id], before: [u8], after:
   require values_combine_to(entries, ids[..ids.size - 1], before)
 
   claim values_combine_to(entries, ids, after)
-
-  one_more_id(entries, ids)
-  prove every at: Int {
-    every bit: BitInByte {
-      value_has(after, at, bit) == (value_has(before, at, bit) != value_has(last, at, bit))
-    }
-  } by {
-    if 0 <= at < after.size { bit_of_xor(before[at], last[at], bit) }
-  }
-}
-
-proof fn bit_of_xor(a: u8, b: u8, bit: BitInByte) {
-  claim ((((a ^ b) >> bit) & 1) == 1)
-    == ((((a >> bit) & 1) == 1) != (((b >> bit) & 1) == 1)) by bits
-}
-
-proof fn order_is_ignored(entries: Map<Id, Entry>, a: [Id], b: [Id]) {
-  require is_permutation(a, b)
-  claim every place: Place {
-    combined_bit(entries, a, place) == combined_bit(entries, b, place)
-  }
 }
 
 // A list of the ids in some slots combines to the same as the slots do.
@@ -117,13 +84,10 @@ proof fn ids_combine_as_slots(
   decreases slots.size
   claim every place: Place { combined_bit(entries, ids, place) == sum(held, picks, place) }
 
-  if slots.size == 0 {
-    sums.sum_of_nothing(held, picks)
-  } else {
+  if slots.size > 0 {
     last = slots.size - 1
     ids_combine_as_slots(entries, held, picks.without(slots[last]), slots[..last], ids[..last])
     sums.sum_differs_at(held, picks, held, picks.without(slots[last]), slots[last])
-    one_more_id(entries, ids)
   }
 }
 

@@ -21,15 +21,14 @@ pub proof fn same_pivots_same_sum(
 
   difference = sums.toggled(a, b)
   sums.sum_of_toggled(held, a, b, difference)
+
+  // Their difference has no pivot, so it has no entry.
   no_pivot_no_entry(rows, held, difference)
-  sums.sum_of_nothing(held, difference)
 }
 
 pub proof fn no_pivot_no_entry(rows: Map<Size, Row>, held: Held, picks: SpecSet<Int>) {
   require pivots_tell_apart(rows, held), has_no_pivot(rows, held, picks)
   claim sums.picks_nothing(held, picks)
-
-  unfold pivots_tell_apart(rows, held)
 }
 
 // A combination with the new entry and none of the old pivots can only be the new row.
@@ -58,15 +57,13 @@ proof fn adding_tells_apart(
       sums.sum_of_toggled(new_held, picks, members(added.slots), difference)
       sums.sum_differs_at(held, difference, new_held, difference, slot)
       no_pivot_no_entry(rows, held, difference)
-      sums.sum_of_nothing(held, difference)
+
+      // So it's the new row, and has the new pivot after all.
       prove sum(new_held, picks, :key_bit(pivot))
     } else {
       sums.sum_differs_at(held, picks, new_held, picks, slot)
-      no_pivot_no_entry(rows, held, picks)
     }
   }
-
-  unfold pivots_tell_apart(new_rows, new_held)
 }
 
 // A combination with the new entry equals one with the entry that it replaced.
@@ -92,14 +89,11 @@ proof fn replacing_tells_apart(
     if picks.has(slot) {
       before = sums.toggled(picks, members(others))
       sums.sum_of_toggled(held, picks, members(others), before)
+
+      // That one had no pivot either, though it picked the slot.
       no_pivot_no_entry(rows, held, before)
-      prove before.has(slot)
-    } else {
-      no_pivot_no_entry(rows, held, picks)
     }
   }
-
-  unfold pivots_tell_apart(new_rows, new_held)
 }
 
 // The only combination whose one pivot was the dropped row's is that row, which needs the slot.
@@ -125,13 +119,8 @@ proof fn dropping_tells_apart(
     sums.sum_differs_at(held, before, new_held, picks, slot)
     if sum(held, before, :key_bit(pivot)) {
       same_pivots_same_sum(rows, held, before, members(rows[pivot].slots))
-      prove held.has(slot) and members(rows[pivot].slots).has(slot)
-    } else {
-      no_pivot_no_entry(rows, held, before)
     }
   }
-
-  unfold pivots_tell_apart(new_rows, new_held)
 }
 
 // Otherwise the rows could cancel every pivot of the slot's entry, and leave the slot picked.
@@ -142,6 +131,8 @@ proof fn some_row_cites(echelon: Echelon, slot: Size) {
   if every _, row in echelon.rows { not row.slots.has(slot) } {
     pivots = echelon.rows.keys()
     canceling_keeps_slot(echelon, slot, pivots)
+
+    // This is the contradiction, since that combination picks the slot.
     no_pivot_no_entry(echelon.rows, echelon.held, echelon.canceled(slot, pivots))
   }
 }

@@ -4,8 +4,6 @@ part of echelon
 proof fn key_is_its_own_rest(rest: Row, key: BitSet, held: Held) {
   require identical(rest.bits, key), every slot: Int { not rest.slots.has(slot) }
   claim rest.is_rest_of(key, held)
-
-  sums.sum_of_nothing(held, members(rest.slots))
 }
 
 proof fn xor_keeps_rest(rest: Row, before: Row, row: Row, key: BitSet, held: Held) {
@@ -47,6 +45,4 @@ proof fn other_slot_keeps_sum(row: Row, held: Held, new_held: Held, slot: Size) 
   }
 
   claim row.is_sum(new_held)
-
-  sums.sum_differs_at(held, members(row.slots), new_held, members(row.slots), slot)
 }

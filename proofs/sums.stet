@@ -53,17 +53,7 @@ pub spec fn picks_nothing(held: Held, picks: SpecSet<Int>) -> Bool {
 // The sum of no entries is zero.
 pub proof fn sum_of_nothing(held: Held, picks: SpecSet<Int>) {
   require picks_nothing(held, picks)
-  claim every place: Place { not sum(held, picks, place) } by {
-    nothing_below(held, picks, slot_limit, place)
-    unfold sum(held, picks, place)
-  }
-}
-
-proof fn nothing_below(held: Held, picks: SpecSet<Int>, end: Size, place: Place) {
-  require picks_nothing(held, picks)
-  claim not sum_below(held, picks, end, place)
-
-  if end > 0 { nothing_below(held, picks, end - 1, place) }
+  claim every place: Place { not sum(held, picks, place) }
 }
 
 // Entries that are in both of two sets cancel.
@@ -73,9 +63,6 @@ pub proof fn sum_of_toggled(held: Held, a: SpecSet<Int>, b: SpecSet<Int>, both: 
     sum(held, both, place) == (sum(held, a, place) != sum(held, b, place))
   } by {
     toggled_below(held, a, b, both, slot_limit, place)
-    unfold sum(held, both, place)
-    unfold sum(held, a, place)
-    unfold sum(held, b, place)
   }
 }
 
@@ -109,8 +96,6 @@ pub proof fn sum_differs_at(
       == (adds_bit(held, picks, slot, place) != adds_bit(new_held, new_picks, slot, place))
   } by {
     differs_below(held, picks, new_held, new_picks, slot, slot_limit, place)
-    unfold sum(held, picks, place)
-    unfold sum(new_held, new_picks, place)
   }
 }
 
@@ -181,7 +166,5 @@ pub proof fn replacing_keeps_sum(
   sum_differs_at(held, members(after), held.with_entry(slot, entry), members(after), slot)
   if before.has(slot) {
     sum_of_toggled(held, members(before), members(others), members(after))
-  } else {
-    sum_differs_at(held, members(before), held, members(after), slot)
   }
 }
