@@ -18,3 +18,17 @@
 5. I'm told of a single bit, with its value, by exactly the insertion that makes it known.
 6. A removal takes out only the entry that I named. Everything that follows from the others,
    including those that were redundant, is still found, and nothing else is.
+
+## Other rules
+- The key with no bits always has the value zero, and no sources. Inserting it is redundant with that
+  value, and with any other it's a contradiction that names no entries.
+- If several combinations give a key, an answer cites one, which needn't be the shortest. A redundant
+  entry isn't cited until it has stood in for a removed one, even when its own key is looked up.
+- A contradiction names one combination too. Removing one of those entries may leave the conflict in
+  place, if a redundant entry stands in for it.
+- When several redundant entries could stand in for a removed one, the newest does.
+- Inserting the same entry twice stores it twice, under two ids.
+- A contradictory or failed insertion uses up no id.
+- A removal doesn't report the bits that it makes unknown. They're announced again if they become
+  known again.
+- An id means something only to the map that gave it, and to later copies of that map.

@@ -1,3 +1,91 @@
 # xormap
+A map from bit vectors to bytes that answers for any exclusive-or of its keys. If you know the
+values of two bit patterns, you know the value of their exclusive-or, and this map keeps track of all
+that follows and of which entries it follows from. It suits packet recovery, parity puzzles and
+toggle switches.
 
-A map keyed by bit vectors that answers for any exclusive-or of its keys.
+Add it to a Stet program with `stet add PATH/TO/THIS/FOLDER local/xormap`.
+
+```stet
+import local/xormap { Bits, XorMap }
+
+fn main() {
+  var map = XorMap.new(1)  // Every value is one byte.
+  _ = map.insert(Bits.of([0, 1]), [3])
+  _ = map.insert(Bits.of([1, 2]), [6])
+
+  if map.get(Bits.of([0, 2])) is some(answer) {
+    Console.print("{answer.value[0]} from entries {answer.sources}")  // 5 from entries [0, 1]
+  }
+
+  match map.insert(Bits.of([2]), [4]) {
+    :new(_, known) => for each in known { Console.print("bit {each.bit} is {each.value[0]}") }
+    :redundant(id) => Console.print("entry {id} adds nothing")
+    :contradictory(conflict) => Console.print("that conflicts with entries {conflict.sources}")
+  }
+}
+```
+
+The last insertion makes bits 0, 1 and 2 known, as 1, 2 and 4. demo/main.stet is a longer
+program, which recovers lost packets and solves Lights Out.
+
+## Calls
+A key is a `Bits`, the set of the positions of its 1 bits, which is the standard `bitset.BitSet`.
+Keys can be of any width. Entries get the ids 0, 1, 2 and so on, and an id is never reused.
+
+| Call | What it does |
+|-|-|
+| `XorMap.new(value_size)` | Makes an empty map whose values all have that many bytes. With 0, answers are just their sources. |
+| `insert(key, value)` | Returns one of the three cases below. It fails with `WrongValueSize` if the value has another size. |
+| `get(key)` | Returns the implied `value` and its `sources`, oldest first, or none if no entries combine to the key. |
+| `remove(id)` | Takes an entry out and returns it, or returns none if it isn't there. |
+| `known_bits()` | Lists every single bit that's known, with its value. |
+| `entry(id)`, `ids()` | Return an entry as it was inserted, and the ids of all of them, oldest first. |
+| `size()`, `rank()` | Count all the entries, and the independent ones. |
+
+| An insertion is | If the key had | And then |
+|-|-|-|
+| `:new(id, known)` | no answer | It's stored. `known` has the single bits that have just become known, in ascending order. |
+| `:redundant(id)` | the same value | It's stored, and can stand in for an entry that's removed later. |
+| `:contradictory(conflict)` | another value | Nothing changes. `conflict` has that other value, and the entries that give it. |
+
+## Cost
+An insertion or a removal takes up to one pass over the independent keys, and a lookup does one
+exclusive-or for each bit of its key and each source. Removing an independent entry also takes a
+pass over the redundant ones. Each value is stored once.
+
+Keys are dense: a key, and each row that it's combined into, takes a byte for every eight positions
+up to its highest bit. So number your bits from 0, and check a position that comes from outside.
+
+test/scale.stet took these times on one x86-64 core, in 20 MB:
+
+| Load | Time |
+|-|-|
+| Decode 1,024 packets of 1,400 bytes from random mixes of them | 0.03 s |
+| Decode 4,096 packets of 16 bytes | 0.4 s |
+| Then remove half of those entries | 0.15 s |
+| Slide a window of 100,000 entries over 300,000, with 64-bit keys | 0.4 s |
+
+## What's proved
+These hold for keys and values of any size, after any insertions and removals. They rely on the
+claims of the standard library and `bitset`, and on memory not running out.
+- The entries cited for an answer are in the map, are each cited once, and combine exactly to the key
+  and the value.
+- If any entries combine to a key, redundant ones included, `get` answers for it, with the value that
+  they combine to.
+- An insertion is new, redundant or contradictory just as the table says, and fails only for a value
+  of the wrong size. One that's stored gets an id that was never used, and alters no other entry.
+- A contradictory or failed insertion changes nothing. The entries that a contradiction names combine
+  to its key and to another value.
+- An insertion announces exactly the single bits that had no answer before it and have one after,
+  each once and with the implied value. `known_bits` lists exactly those that have an answer.
+- A removal takes out only the entry that it names. Whatever the others combined to is still found,
+  and no answer cites the one that was removed (proved.stet).
+- `get`, `insert` and `remove` always end, and `get` and `remove` never panic.
+
+## What's only tested
+- `size`, `rank` and `ids`, and that `insert` and `known_bits` don't panic. tests/model.tests checks
+  these and the rules above against a model that lists every combination of its entries.
+- That a steady turnover of entries reuses the map's slots, and that it works at the sizes above.
+
+The count of ids is checked at run time, and `insert` panics once a map has stored 2^56 entries.

@@ -4,7 +4,7 @@ part proofs/rows, proofs/independence
 
 import bitset { BitSet }
 import ./proofs/sums { Held, are_occupied, members, sum }
-import ./xormap { is_only, Entry, Place }
+import ./xormap { Entry, Place, is_only }
 
 // A bit vector, and the slots of the entries whose keys combine to it.
 pub data Row { bits: BitSet, slots: BitSet }
@@ -26,7 +26,8 @@ fn Row.xor(edit self, other: Row) {
   @slots.toggle_all(other.slots)
 }
 
-// Each row is stored under its pivot, which is a bit that it has and no other row does.
+// Each row is stored under its pivot, which is a bit that it has and no other row does. `held`
+// has the entry in each slot, so that claims can say what the rows stand for.
 pub type Echelon { pub readonly rows: Map<Size, Row>, pub readonly held: ProofOnly<Held> }
   claim are_reduced(@rows)
   claim every _, row in @rows { row.is_sum(@held) }
@@ -152,6 +153,7 @@ pub fn Echelon.substitute(edit self, slot: Size, others: BitSet, entry: ProofOnl
   proof replacing_tells_apart(old @rows, @rows, old @held, slot, others, entry)
 }
 
+// Makes a set of slots combine to what it did before this slot's entry was substituted.
 pub fn recite(edit slots: BitSet, slot: Size, others: BitSet) {
   claim sums.is_recited(slots, old slots, slot, others)
 

@@ -127,6 +127,16 @@ test "a redundant entry stands in for one that's removed" {
   expect map.at([0]) is none and map.at([0, 1]) == cited(3, [2])
 }
 
+test "the newest redundant entry is the one that stands in" {
+  var map = XorMap.new(1)
+  for _ in 0..4 { _ = map.insert(Bits.of([0]), [1]) }
+  expect map.at([0]) == cited(1, [0])
+  for (removed, heir) in [(Id(0), Id(3)), (Id(3), Id(2))] {
+    _ = map.remove(removed)
+    expect map.at([0]) == cited(1, [heir])
+  }
+}
+
 test "a redundant entry that was removed doesn't stand in" {
   var map = XorMap.new(1)
   a = map.add([0], 1)
