@@ -15,7 +15,7 @@ fn main() {
   _ = map.insert(Bits.of([1, 2]), [6])
 
   if map.get(Bits.of([0, 2])) is some(answer) {
-    Console.print("{answer.value[0]} from entries {answer.sources}")  // 5 from entries [0, 1]
+    Console.print("{answer.value[0]} from entries {answer.sources}")
   }
 
   match map.insert(Bits.of([2]), [4]) {
@@ -26,8 +26,16 @@ fn main() {
 }
 ```
 
-The last insertion makes bits 0, 1 and 2 known, as 1, 2 and 4. demo/main.stet is a longer
-program, which recovers lost packets and solves Lights Out.
+The last insertion makes three bits known, so this prints:
+
+```text
+5 from entries [0, 1]
+bit 0 is 1
+bit 1 is 2
+bit 2 is 4
+```
+
+demo/main.stet is a longer program, which recovers lost packets and solves Lights Out.
 
 ## Calls
 A key is a `Bits`, the set of the positions of its 1 bits, which is the standard `bitset.BitSet`.
@@ -87,5 +95,6 @@ claims of the standard library and `bitset`, and on memory not running out.
 - `size`, `rank` and `ids`, and that `insert` and `known_bits` don't panic. tests/model.tests checks
   these and the rules above against a model that lists every combination of its entries.
 - That a steady turnover of entries reuses the map's slots, and that it works at the sizes above.
+- That the example above builds in a new project, and prints what's shown (test/readme.sh).
 
 The count of ids is checked at run time, and `insert` panics once a map has stored 2^56 entries.
