@@ -137,6 +137,22 @@ test "the newest redundant entry is the one that stands in" {
   }
 }
 
+test "a newer redundant entry that couldn't stand in is passed over" {
+  var map = XorMap.new(1)
+  a = map.add([0], 1)
+  b = map.add([1], 2)
+  c = map.add([2], 4)
+  expect map.insert(Bits.of([0, 1]), [3]) == :redundant(3)
+  expect map.insert(Bits.of([0, 2]), [5]) == :redundant(4)
+  expect map.insert(Bits.of([1, 2]), [6]) == :redundant(5)
+  expect map.insert(Bits.new(), [0]) == :redundant(6)
+  _ = map.remove(a)
+  expect map.at([0]) == cited(1, [c, 4])
+
+  // The others are still not cited, even for their own keys.
+  expect map.at([0, 1]) == cited(3, [b, c, 4]) and map.at([1, 2]) == cited(6, [b, c])
+}
+
 test "a redundant entry that was removed doesn't stand in" {
   var map = XorMap.new(1)
   a = map.add([0], 1)

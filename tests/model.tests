@@ -8,7 +8,9 @@ const positions: List<Size> = [0, 1, 63, 64, 200]
 const key_count = 32
 
 type Mask = Int where 0 <= it < key_count
-data Fact { id: Id, mask: Int, value: u16 }
+
+// A fact is independent if it was new when it was inserted, or has since stood in for another.
+data Fact { id: Id, mask: Int, value: u16, is_independent: Bool }
 
 type Step =
   // Inserts the key with this value, which is usually a contradiction if the key is known.
@@ -40,6 +42,8 @@ fn closure(facts: [Fact]) -> Map<Int, u16> {
   values
 }
 
+fn independent(facts: [Fact]) -> List<Fact> { facts.filter(fact => fact.is_independent) }
+
 // Returns the single bits that have a value after a change, and had none before.
 fn gained_bits(before: Map<Int, u16>, after: Map<Int, u16>) -> List<KnownBit> {
   var gained = List<KnownBit>()
@@ -59,6 +63,9 @@ fn Pair.expect_answer(self, answer: Answer, mask: Int, value: u16) {
   for at, id in answer.sources {
     expect at == 0 or answer.sources[at - 1] < id
     fact = @facts.first_where(each => each.id == id) else panic("a cited entry isn't in the map")
+
+    // Only one combination of the independent facts gives a key, so this leaves no choice.
+    expect fact.is_independent
     combined = (combined.0 ^ fact.mask, combined.1 ^ fact.value)
   }
 
@@ -82,7 +89,7 @@ fn Pair.insert(edit self, mask: Int, value: u16) {
 
   id = Id(@stored)
   @stored += 1
-  @facts.push(Fact { id, mask, value })
+  @facts.push(Fact { id, mask, value, is_independent: not before.has(mask) })
   if before.has(mask) {
     expect insertion == :redundant(id)
   } else {
@@ -96,6 +103,12 @@ fn Pair.remove(edit self, id: Id) {
   expect removed == fact.map(each => (bits_of(each.mask).list(), each.value.le_bytes().list()))
   expect @map.entry(id) is none
   @facts.retain(each => each.id != id)
+
+  // The newest fact that no longer follows from the independent ones stands in.
+  kept = closure(independent(@facts))
+  if @facts.find_last_where(each => not kept.has(each.mask)) is some(heir) {
+    @facts[heir].is_independent = true
+  }
 }
 
 fn Pair.expect_agreement(self) {
@@ -106,7 +119,7 @@ fn Pair.expect_agreement(self) {
   }
 
   expect @map.known_bits() == gained_bits(Map(), values)
-  expect 1 << @map.rank() == values.size
+  expect 1 << @map.rank() == values.size and @map.rank() == independent(@facts).size
   expect @map.size() == @facts.size and @map.ids() == @facts.map(fact => fact.id)
   for fact in @facts {
     expect @map.entry(fact.id) is some(entry)
