@@ -1,0 +1,171 @@
+// Compares the map with a plain model where there are too many entries to list every combination,
+// and where both a key and a set of slots take several words. The model keeps nothing but its
+// entries, and eliminates them afresh after each step.
+import random
+import xormap { Answer, Bits, Id, KnownBit, XorMap }
+
+const width = 160
+
+// A set of numbers below `width`. The model doesn't compute with the map's `Bits`.
+type Mask = [u64; 3]
+
+const nothing: Mask = [0, 0, 0]
+
+fn only(bit: Size) -> Mask {
+  var mask = nothing
+  mask[bit / 64] = u64(1) << (bit % 64)
+  mask
+}
+
+fn has(mask: Mask, bit: Size) -> Bool { ((mask[bit / 64] >> (bit % 64)) & 1) == 1 }
+
+fn xor(a: Mask, b: Mask) -> Mask { [a[0] ^ b[0], a[1] ^ b[1], a[2] ^ b[2]] }
+
+// A fact is independent if it was new when it was inserted, or has since stood in for another.
+data Fact { id: Id, key: Mask, value: u64, is_independent: Bool }
+
+// What the independent facts at these positions combine to.
+data Mix { key: Mask, value: u64, positions: Mask }
+
+// The independent facts, and a mix for each that has none of the earlier mixes' leading bits.
+type Solver { ids: List<Id> = [], mixes: List<(Size, Mix)> = [] }
+
+fn Solver.of(facts: [Fact]) -> Solver {
+  var solver = Solver {}
+  for fact in facts {
+    if not fact.is_independent { continue }
+    rest = solver.cancel(Mix { key: fact.key, value: fact.value, positions: only(solver.ids.size) })
+    var leading = 0
+    while not has(rest.key, leading) { leading += 1 }
+    solver.mixes.push((leading, rest))
+    solver.ids.push(fact.id)
+  }
+
+  solver
+}
+
+fn Solver.cancel(self, start: Mix) -> Mix {
+  var rest = start
+  for (leading, mix) in @mixes {
+    if has(rest.key, leading) {
+      rest.key = xor(rest.key, mix.key)
+      rest.value ^= mix.value
+      rest.positions = xor(rest.positions, mix.positions)
+    }
+  }
+
+  rest
+}
+
+fn Solver.get(self, key: Mask) -> Answer? {
+  rest = @cancel(Mix { key, value: 0, positions: nothing })
+  if rest.key != nothing { return none }
+
+  var sources = List<Id>()
+  for position, id in @ids {
+    if has(rest.positions, position) { sources.push(id) }
+  }
+
+  Answer { value: rest.value.le_bytes(), sources }
+}
+
+fn Solver.known_bits(self) -> List<KnownBit> {
+  var known = List<KnownBit>()
+  for bit in 0..width {
+    if @get(only(bit)) is some(answer) { known.push(KnownBit { bit, value: answer.value }) }
+  }
+
+  known
+}
+
+type Pair {
+  map: XorMap = XorMap.new(8),
+  facts: List<Fact> = [],
+  solver: Solver = Solver {},
+  stored: Int = 0,
+}
+
+fn Pair.insert(edit self, key: Mask, value: u64) {
+  implied = @solver.get(key)
+  insertion = @map.insert(Bits.of_words(key), value.le_bytes())
+  if implied is some(answer) and answer.value != value.le_bytes() {
+    expect insertion == :contradictory(answer)
+    return
+  }
+
+  id = Id(@stored)
+  @stored += 1
+  @facts.push(Fact { id, key, value, is_independent: implied is none })
+  if implied is none {
+    before = @solver.known_bits().map(each => each.bit)
+    @solver = Solver.of(@facts)
+    expect insertion == :new(id, @solver.known_bits().filter(each => not before.has(each.bit)))
+  } else {
+    expect insertion == :redundant(id)
+  }
+}
+
+fn Pair.remove(edit self, at: Size) {
+  fact = @facts.remove(at)
+  expect @map.remove(fact.id) is some(entry) and entry.value == fact.value.le_bytes()
+
+  // The newest fact that no longer follows from the independent ones stands in.
+  @solver = Solver.of(@facts)
+  if @facts.find_last_where(each => @solver.get(each.key) is none) is some(heir) {
+    @facts[heir].is_independent = true
+    @solver = Solver.of(@facts)
+  }
+}
+
+fn Pair.expect_agreement(self, keys: [Mask]) {
+  for key in keys { expect @map.get(Bits.of_words(key)) == @solver.get(key) }
+  expect @map.known_bits() == @solver.known_bits()
+  expect @map.rank() == @solver.ids.size
+  expect @map.size() == @facts.size and @map.ids() == @facts.map(fact => fact.id)
+}
+
+// Returns a key with up to this many bits, and a value that has nothing to do with it.
+fn any_entry(edit rng: random.Rng, bits: Size) -> (Mask, u64) {
+  var key = nothing
+  for _ in 0..=rng.below(bits) { key = xor(key, only(rng.below(width))) }
+  (key, rng.next())
+}
+
+// Returns what a few of the facts combine to.
+fn Pair.implied_entry(self, edit rng: random.Rng) -> (Mask, u64) {
+  var key = nothing, value = u64(0)
+  for _ in 0..=rng.below(4) {
+    fact = rng.choice(@facts) else break
+    key = xor(key, fact.key)
+    value ^= fact.value
+  }
+
+  (key, value)
+}
+
+// Sparse keys make bits known one at a time, and dense ones make answers cite most of the entries.
+test "the map agrees with plain elimination as it fills, empties and fills again" {
+  set_time_limit(120s)
+  bits = each(2, 4, width)
+  var pair = Pair {}, rng = random.new(each(1, 2, 3))
+  for target_rank in [width - 10, 40, width, 0] {
+    while pair.map.rank() != target_rank {
+      removal_chance = if pair.map.rank() < target_rank { 0.15 } else { 0.8 }
+      if not pair.facts.is_empty() and rng.chance(removal_chance) {
+        pair.remove(rng.below(pair.facts.size))
+      } else {
+        (key, value) = if rng.chance(0.3) {
+          pair.implied_entry(edit rng)
+        } else {
+          any_entry(edit rng, bits)
+        }
+
+        pair.insert(key, value)
+      }
+
+      pair.expect_agreement([pair.implied_entry(edit rng).0, any_entry(edit rng, bits).0])
+    }
+
+    pair.expect_agreement(pair.facts.map(fact => fact.key))
+  }
+}
