@@ -1,6 +1,6 @@
 // Runs the map at real sizes, checks what it answers, and prints how long each load takes.
 import random
-import xormap { Bits, Id, XorMap }
+import xormap { Answer, Bits, Id, XorMap }
 
 fn check(holds: Bool, what: Str) {
   if not holds { panic("expected that {what}") }
@@ -21,6 +21,26 @@ fn mix(packets: [List<u8>], key: Bits) -> List<u8> {
   value
 }
 
+// Combines the entries that an answer cites, and compares that with the key and the value.
+fn check_sources(map: XorMap, key: Bits, answer: Answer) {
+  var rest = key, value = List.filled(map.value_size, u8(0))
+  for at, id in answer.sources {
+    check(at == 0 or answer.sources[at - 1] < id, "each source is cited once, oldest first")
+    entry = map.entry(id) else panic("expected that each source is in the map")
+    rest.toggle_all(entry.key)
+    for index, byte in entry.value { value[index] ^= byte }
+  }
+
+  check(rest.is_empty() and value == answer.value, "the sources combine to the key and the value")
+}
+
+// Looks up a key that has to have an answer, and checks its sources.
+fn checked_answer(map: XorMap, key: Bits) -> Answer {
+  answer = map.get(key) else panic("expected an answer")
+  check_sources(map, key, answer)
+  answer
+}
+
 // Decodes packets from random mixes of them, and then removes half of the mixes.
 fn dense_decoding(count: Size, packet_size: Size) {
   var rng = random.new(1)
@@ -37,6 +57,14 @@ fn dense_decoding(count: Size, packet_size: Size) {
   })
 
   check(recovered == count and map.size() == keys.size, "each packet is announced once")
+  for bit in 0..count by 16 {
+    check(checked_answer(map, Bits.of([bit])).value == packets[bit], "a packet can be looked up")
+  }
+
+  // This is the first packet's key, with another value.
+  :contradictory(conflict) = map.insert(Bits.of([0]), packets[1]) else panic("expected a conflict")
+  check_sources(map, Bits.of([0]), conflict)
+
   timed("  remove half of the entries", () => {
     for number in 0..count / 2 { _ = map.remove(Id(number)) }
   })
@@ -47,6 +75,20 @@ fn dense_decoding(count: Size, packet_size: Size) {
       check(map.get(key)?.value == expected, "just the remaining entries are found")
     }
   })
+
+  // The redundant entries have all stood in by now, so just one combination gives each key.
+  check(map.rank() == map.size(), "the remaining entries are independent")
+  for _ in 0..64 {
+    var key = Bits.new(), chosen = List<Id>()
+    for number in count / 2..keys.size {
+      if rng.chance(0.5) {
+        key.toggle_all(keys[number])
+        chosen.push(Id(number))
+      }
+    }
+
+    check(checked_answer(map, key).sources == chosen, "a mix cites the entries that it was made of")
+  }
 }
 
 // Each insertion rewrites every row, and nothing is known until the last one.
@@ -58,6 +100,8 @@ fn long_chain(length: Size) {
     check(known.size == length, "the whole chain is announced")
     check(known.all(each => each.value == [u8(each.bit % 2)]), "its values alternate")
   })
+
+  check(checked_answer(map, Bits.of([length - 1])).sources.size == length, "its end cites it all")
 }
 
 // Nearly every entry is redundant, and the oldest is removed to make room for each new one.
@@ -73,6 +117,7 @@ fn sliding_window(insertions: Size, window: Size) {
 
   check(map.size() == window and map.rank() == 64, "the window still determines every bit")
   check(map.known_bits().all(each => each.value.le64(0) == u64(1) << each.bit), "values are right")
+  for bit in 0..64 { _ = checked_answer(map, Bits.of([bit])) }
 }
 
 fn timed<E>(what: Str, work: fn() fails E) fails E {
