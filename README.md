@@ -89,10 +89,10 @@ claims of the standard library and `bitset`, and on memory not running out.
   each once and with the implied value. `known_bits` lists exactly those that have an answer.
 - A removal takes out only the entry that it names. Whatever the others combined to is still found,
   and no answer cites the one that was removed (proved.stet).
-- `get`, `insert` and `remove` always end, and `get` and `remove` never panic.
+- `get`, `insert`, `remove` and `known_bits` always end, and never panic, but for running out of ids.
 
 ## What's only tested
-- `size`, `rank` and `ids`, and that `insert` and `known_bits` don't panic. tests/model.tests checks
+- `size`, `rank` and `ids`. tests/model.tests checks
   these and the rules above against a model that lists every combination of its entries.
 - That a steady turnover of entries reuses the map's slots, and that it works at the sizes above.
 - That the example above builds in a new project, and prints what's shown (test/readme.sh).

@@ -116,6 +116,8 @@ pub fn XorMap.get(self, key: Bits) -> Answer? {
 
 // Returns every single bit whose value is known, in ascending order.
 pub fn XorMap.known_bits(self) -> List<KnownBit> {
+  claim never panics
+  claim terminates
   claim every bit: Size { lists_bit(result, bit) == @knows_bit(bit) }
   claim @are_right(result)
 
@@ -124,6 +126,7 @@ pub fn XorMap.known_bits(self) -> List<KnownBit> {
 
 // Stores an entry, unless it contradicts those that are already stored.
 pub fn XorMap.insert(edit self, key: Bits, value: [u8]) -> Insertion fails WrongValueSize {
+  claim never panics except [ids_have_run_out]
   claim terminates
   claim fails == (value.size != old @value_size)
   claim if fails { identical(self, old self) }
@@ -182,8 +185,7 @@ fn XorMap.add_to_basis(
 
   claim are_distinct(result.1)
 
-  id = Id(@stored_count)
-  @stored_count += 1
+  id = next_id(edit @stored_count)
   slot = occupy_slot(edit @basis, id)
   solved = @echelon.add(slot, rest, pivot, proof_only(entry))
   @entries[id] = entry
@@ -198,11 +200,23 @@ fn XorMap.add_spare(edit self, take entry: Entry, take slots: BitSet) -> Id {
   proved require entry.value.size == @value_size and is_sum_of(entry, slots, @echelon.held)
   claim @has_gained(old self, result, old entry.key, old entry.value)
 
-  id = Id(@stored_count)
-  @stored_count += 1
+  id = next_id(edit @stored_count)
   @spares[id] = slots
   @entries[id] = entry
   id
+}
+
+fn next_id(edit stored_count: Size) -> Id {
+  id = Id(stored_count)
+  stored_count = Size.of(stored_count + 1) else ids_have_run_out(stored_count)
+  id
+}
+
+// This is the only panic that `insert` is allowed, and only once it has stored this many entries.
+fn ids_have_run_out(stored_count: Size) -> never {
+  proved require stored_count == 1 << 56
+
+  panic("the map has given out all of its {stored_count} ids")
 }
 
 // Takes an entry out and returns it, or returns none if it isn't in the map. Whatever follows from

@@ -1,3 +1,6 @@
+import sim
+import tasks
+
 // Inserts an entry with a value of one byte, which has to be new.
 fn XorMap.add(edit self, bits: [Size], value: u8) -> Id {
   :new(id, _) = @insert(Bits.of(bits), [value]) else panic("the entry isn't new")
@@ -187,4 +190,18 @@ test "a steady turnover of entries needs no more slots" {
   }
 
   expect map.basis.size == 4
+}
+
+test "the last id is given out, and then the map panics and doesn't reuse one" {
+  var map = XorMap.new(1)
+  map.stored_count = Size.largest() - 1
+  expect map.add([0], 1) == Id(Size.largest() - 1)
+
+  // The first of these would be redundant, and the second new.
+  key = Bits.of([each(0, 1)])
+  sim.allow_panics(1)
+  expect tasks.isolated(() => {
+    var full = copy map
+    full.insert(key, [1])
+  }) fails tasks.StopReport { reason: :panic, .. }
 }
