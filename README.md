@@ -82,13 +82,14 @@ claims of the standard library and `bitset`, and on memory not running out.
 - If any entries combine to a key, redundant ones included, `get` answers for it, with the value that
   they combine to.
 - An insertion is new, redundant or contradictory just as the table says, and fails only for a value
-  of the wrong size. One that's stored gets an id that was never used, and alters no other entry.
+  of the wrong size. One that's stored gets the next id, counting from 0, and alters no other entry.
 - A contradictory or failed insertion changes nothing. The entries that a contradiction names combine
   to its key and to another value.
 - An insertion announces exactly the single bits that had no answer before it and have one after,
   each once and with the implied value. `known_bits` lists exactly those that have an answer.
-- A removal takes out only the entry that it names. Whatever the others combined to is still found,
-  and no answer cites the one that was removed (proved.stet).
+- A removal takes out only the entry that it names, and leaves the next id as it was. Whatever the
+  others combined to is still found, and no answer cites the one that was removed (proved.stet).
+  Removing an id that isn't there changes nothing.
 - `get`, `insert`, `remove` and `known_bits` always end, and never panic, but for running out of ids.
 
 ## What's only tested

@@ -67,6 +67,7 @@ pub type XorMap {
 // Returns an empty map, each of whose values will have this many bytes.
 pub fn XorMap.new(value_size: Size) -> XorMap {
   claim result.value_size == value_size and every id: Id { result.entry(id) is none }
+  claim result.stored_count == 0
 
   XorMap {
     value_size,
@@ -225,7 +226,8 @@ pub fn XorMap.remove(edit self, id: Id) -> Entry? {
   claim never panics
   claim terminates
   claim identical(result, (old @entries).get(id)) and @entry(id) is none
-  claim @keeps_all_but(old self, id)
+  claim @keeps_all_but(old self, id) and @stored_count == old @stored_count
+  claim if result is none { identical(self, old self) }
 
   entry = try @entries.swap_remove(id)
   if @spares.swap_remove(id) is not none { return entry }
@@ -408,7 +410,7 @@ pub spec fn XorMap.has_gained(self, before: XorMap, id: Id, key: Bits, value: [u
 }
 
 pub spec fn XorMap.keeps_all_but(self, before: XorMap, id: Id) -> Bool {
-  @value_size == before.value_size and @stored_count >= before.stored_count and every other: Id {
+  @value_size == before.value_size and every other: Id {
     other == id or identical(@entries.get(other), before.entries.get(other))
   }
 }
