@@ -90,11 +90,12 @@ claims of the standard library and `bitset`, and on memory not running out.
 - A removal takes out only the entry that it names, and leaves the next id as it was. Whatever the
   others combined to is still found, and no answer cites the one that was removed (proved.stet).
   Removing an id that isn't there changes nothing.
+- `ids` lists exactly the entries that are in the map, oldest first, and `size` counts them.
 - `get`, `insert`, `remove` and `known_bits` always end, and never panic, but for running out of ids.
 
 ## What's only tested
-- `size`, `rank` and `ids`. tests/model.tests checks
-  these and the rules above against a model that lists every combination of its entries.
+- `rank`. tests/model.tests checks
+  this and the rules above against a model that lists every combination of its entries.
 - That a steady turnover of entries reuses the map's slots, and that it works at the sizes above.
 - That the example above builds in a new project, and prints what's shown (test/readme.sh).
 

@@ -80,16 +80,33 @@ pub fn XorMap.new(value_size: Size) -> XorMap {
 }
 
 // Returns the number of entries, including the redundant ones.
-pub fn XorMap.size(self) -> Size { @entries.size }
+pub fn XorMap.size(self) -> Size {
+  claim never panics
+  claim result == @ids().size
+
+  @entries.size
+}
 
 // Returns the number of independent entries. The map has answers for 2^rank keys.
 pub fn XorMap.rank(self) -> Size { @echelon.rows.size }
 
 // Returns the ids of all the entries, oldest first.
-pub fn XorMap.ids(self) -> List<Id> { @entries.keys().sorted() }
+pub fn XorMap.ids(self) -> List<Id> {
+  claim never panics
+  claim terminates
+  claim every id: Id { result.has(id) == (@entry(id) is not none) }
+  claim is_ascending(result)
+
+  @entries.keys().sorted()
+}
 
 // Returns an entry as it was inserted, or none if it isn't in the map.
-pub fn XorMap.entry(self, id: Id) -> read Entry? { @entries.get(id) }
+pub fn XorMap.entry(self, id: Id) -> read Entry? {
+  claim never panics
+  claim identical(result, @entries.get(id))
+
+  @entries.get(id)
+}
 
 // Returns the value that the entries imply for a key, or none if no combination of them gives it.
 pub fn XorMap.get(self, key: Bits) -> Answer? {
@@ -217,7 +234,7 @@ fn next_id(edit stored_count: Size) -> Id {
 fn ids_have_run_out(stored_count: Size) -> never {
   proved require stored_count == 1 << 56
 
-  panic("the map has given out all of its {stored_count} ids")
+  panic("the map has given out all of its ids")
 }
 
 // Takes an entry out and returns it, or returns none if it isn't in the map. Whatever follows from
