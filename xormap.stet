@@ -113,7 +113,9 @@ pub fn XorMap.get(self, key: Bits) -> Answer? {
   claim never panics
   claim terminates
   claim if result is some(answer) { @combines_to(answer.sources, key, answer.value) }
-  claim if result is some(answer) { is_ascending(answer.sources) }
+  claim if result is some(answer) {
+    is_ascending(answer.sources) and @are_independent(answer.sources)
+  }
 
   // No combination is missed, and they all have the same value.
   claim every ids: [Id] {
@@ -171,6 +173,14 @@ pub fn XorMap.insert(edit self, key: Bits, value: [u8]) -> Insertion fails Wrong
 
   claim if succeeds and result is :new(_, known) { @are_right(known) }
 
+  // A new entry joins the independent ones, and nothing else changes them.
+  claim if succeeds {
+    every id: Id {
+      @is_independent(id)
+        == ((old self).is_independent(id) or (result is :new(added, _) and id == added))
+    }
+  }
+
   if value.size != @value_size {
     fail WrongValueSize { expected: @value_size, actual: value.size }
   }
@@ -202,6 +212,9 @@ fn XorMap.add_to_basis(
   }
 
   claim are_distinct(result.1)
+  claim every id: Id {
+    @is_independent(id) == (id == result.0 or (old self).is_independent(id))
+  }
 
   id = next_id(edit @stored_count)
   slot = occupy_slot(edit @basis, id)
@@ -322,7 +335,7 @@ fn XorMap.answer(self, slots: BitSet) -> Answer {
   }
 
   claim values_combine_to(@entries, result.sources, result.value)
-  claim is_ascending(result.sources)
+  claim is_ascending(result.sources) and @are_independent(result.sources)
 
   cited = slots.list()
   var sources = cited.map(slot => @basis[slot] else panic("a cited slot is occupied"))
@@ -430,6 +443,13 @@ pub spec fn XorMap.keeps_all_but(self, before: XorMap, id: Id) -> Bool {
   @value_size == before.value_size and every other: Id {
     other == id or identical(@entries.get(other), before.entries.get(other))
   }
+}
+
+// Whether the entry is in the independent set, as opposed to being redundant or absent.
+pub spec fn XorMap.is_independent(self, id: Id) -> Bool { @basis.has(id) }
+
+pub spec fn XorMap.are_independent(self, ids: [Id]) -> Bool {
+  every id in ids { @is_independent(id) }
 }
 
 pub spec fn is_only(key: Bits, bit: Size) -> Bool {
