@@ -90,6 +90,8 @@ claims of the standard library and `bitset`, and on memory not running out.
 - A removal takes out only the entry that it names, and leaves the next id as it was. Whatever the
   others combined to is still found, and no answer cites the one that was removed (proved.stet).
   Removing an id that isn't there changes nothing.
+- An answer cites only independent entries. An entry becomes one by being new, or by standing in for
+  one that's removed. If any redundant entries could stand in, the newest of them does, and no other.
 - `ids` lists exactly the entries that are in the map, oldest first, and `size` counts them.
 - `get`, `insert`, `remove` and `known_bits` always end, and never panic, but for running out of ids.
 

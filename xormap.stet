@@ -8,7 +8,7 @@ pub module
 
 must only panic explicitly
 
-part proofs/entries, proofs/complete
+part proofs/entries, proofs/complete, proofs/basis
 
 import bitset { BitSet }
 import ./echelon { Echelon, Row, are_distinct }
@@ -259,6 +259,13 @@ pub fn XorMap.remove(edit self, id: Id) -> Entry? {
   claim @keeps_all_but(old self, id) and @stored_count == old @stored_count
   claim if result is none { identical(self, old self) }
 
+  // The other independent entries stay so, and only the heir joins them, if there is one.
+  claim every other: Id {
+    @is_independent(other)
+      == (other != id and ((old self).is_independent(other) or (old self).is_heir(other, id)))
+  }
+
+  proof stands_in_by_slot(self, id)
   entry = try @entries.swap_remove(id)
   if @spares.swap_remove(id) is not none { return entry }
 
@@ -293,7 +300,7 @@ pub fn XorMap.remove(edit self, id: Id) -> Entry? {
 fn take_heir(edit spares: Map<Id, BitSet>, slot: Size) -> (Id, BitSet)? {
   claim match result {
     none => identical(spares, old spares) and every _, slots in spares { not slots.has(slot) }
-    some((heir, others)) => (old spares).has(heir)
+    some((heir, others)) => is_newest_using(old spares, slot, heir)
       and is_split((old spares)[heir], slot, others)
       and (every id: Id { spares.has(id) == (id != heir and (old spares).has(id)) })
       and every id, slots in spares { sums.is_recited(slots, (old spares)[id], slot, others) }
@@ -309,7 +316,7 @@ fn take_heir(edit spares: Map<Id, BitSet>, slot: Size) -> (Id, BitSet)? {
 // Any spare that uses the slot could take it. The newest suits callers who remove their oldest
 // entries, since it puts off the next of these searches for longest.
 fn newest_spare_using(spares: Map<Id, BitSet>, slot: Size) -> Id? {
-  claim if result is some(id) { spares.has(id) and spares[id].has(slot) }
+  claim if result is some(id) { is_newest_using(spares, slot, id) }
   claim if result is none {
     every _, slots in spares { not slots.has(slot) }
   }
@@ -450,6 +457,21 @@ pub spec fn XorMap.is_independent(self, id: Id) -> Bool { @basis.has(id) }
 
 pub spec fn XorMap.are_independent(self, ids: [Id]) -> Bool {
   every id in ids { @is_independent(id) }
+}
+
+// The spare is a redundant entry whose key the independent ones can't give without this one.
+pub spec fn XorMap.can_stand_in(self, spare: Id, id: Id) -> Bool {
+  opaque
+  @entries.get(spare) is some(entry) and not @is_independent(spare) and every ids: [Id] {
+    if @are_independent(ids) and @gives_key(ids, entry.key) { ids.has(id) }
+  }
+}
+
+// An entry's heir is the newest of those that can stand in for it.
+pub spec fn XorMap.is_heir(self, heir: Id, id: Id) -> Bool {
+  @can_stand_in(heir, id) and every other: Id {
+    if @can_stand_in(other, id) { other <= heir }
+  }
 }
 
 pub spec fn is_only(key: Bits, bit: Size) -> Bool {

@@ -26,6 +26,12 @@ spec fn is_split(slots: BitSet, slot: Size, others: BitSet) -> Bool {
   slots.has(slot) and every each: Int { others.has(each) == (each != slot and slots.has(each)) }
 }
 
+spec fn is_newest_using(spares: Map<Id, BitSet>, slot: Size, newest: Id) -> Bool {
+  spares.has(newest) and spares[newest].has(slot) and every id, slots in spares {
+    if slots.has(slot) { id <= newest }
+  }
+}
+
 proof fn other_slot_keeps_spare(
   entry: Entry,
   slots: BitSet,
