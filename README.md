@@ -93,10 +93,11 @@ claims of the standard library and `bitset`, and on memory not running out.
 - An answer cites only independent entries. An entry becomes one by being new, or by standing in for
   one that's removed. If any redundant entries could stand in, the newest of them does, and no other.
 - `ids` lists exactly the entries that are in the map, oldest first, and `size` counts them.
+- `rank` counts the independent entries, and no combination of those cancels out (proved.stet).
 - `get`, `insert`, `remove` and `known_bits` always end, and never panic, but for running out of ids.
 
 ## What's only tested
-- `rank`. tests/model.tests checks
+- That the map answers for 2^rank keys. tests/model.tests checks
   this and the rules above against a model that lists every combination of its entries.
 - That a steady turnover of entries reuses the map's slots, and that it works at the sizes above.
 - That the example above builds in a new project, and prints what's shown (test/readme.sh).

@@ -92,6 +92,7 @@ pub fn Echelon.add(
   proved require rest.is_rest_of(entry.key, @held) and rest.bits.has(pivot)
   proved require every bit, _ in @rows { not rest.bits.has(bit) }
   claim identical(@held, (old @held).with_entry(slot, entry))
+  claim @rows.size == old @rows.size + 1
   claim every bit: Size {
     result.has(bit) == (solves(@rows, bit) and not solves(old @rows, bit))
   }
@@ -142,6 +143,7 @@ pub fn Echelon.add(
 pub fn Echelon.substitute(edit self, slot: Size, others: BitSet, entry: ProofOnly<Entry>) {
   proved require sums.can_replace(@held, slot, others, entry)
   claim identical(@held, (old @held).with_entry(slot, entry))
+  claim @rows.size == old @rows.size
 
   @held = proof_only(@held.with_entry(slot, entry))
   for _, edit row in @rows { recite(edit row.slots, slot, others) }
@@ -165,6 +167,7 @@ pub fn recite(edit slots: BitSet, slot: Size, others: BitSet) {
 pub fn Echelon.drop_slot(edit self, slot: Size) {
   proved require slot < sums.slot_limit and @held.has(slot)
   claim identical(@held, (old @held).without(slot))
+  claim @rows.size == old @rows.size - 1
 
   pivot = @pivot_citing(slot)
   dropped = @rows.swap_remove(pivot) else panic("a pivot has a row")

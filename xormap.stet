@@ -59,6 +59,7 @@ pub type XorMap {
 }
   claim every id, entry in @entries { Int(id) < @stored_count and entry.value.size == @value_size }
   claim every id, _ in @entries { @spares.has(id) != @basis.has(id) }
+  claim @echelon.rows.size + @spares.size == @entries.size
   claim fills_slots(@basis, @entries, @echelon.held)
   claim every id, slots in @spares {
     @entries.has(id) and is_sum_of(@entries[id], slots, @echelon.held)
@@ -88,7 +89,13 @@ pub fn XorMap.size(self) -> Size {
 }
 
 // Returns the number of independent entries. The map has answers for 2^rank keys.
-pub fn XorMap.rank(self) -> Size { @echelon.rows.size }
+pub fn XorMap.rank(self) -> Size {
+  claim never panics
+  claim result == @ids().count(id => @is_independent(id))
+
+  proof count_independent(self)
+  @echelon.rows.size
+}
 
 // Returns the ids of all the entries, oldest first.
 pub fn XorMap.ids(self) -> List<Id> {
@@ -96,6 +103,7 @@ pub fn XorMap.ids(self) -> List<Id> {
   claim terminates
   claim every id: Id { result.has(id) == (@entry(id) is not none) }
   claim is_ascending(result)
+  claim is_permutation(result, @entries.keys())
 
   @entries.keys().sorted()
 }
@@ -302,6 +310,7 @@ fn take_heir(edit spares: Map<Id, BitSet>, slot: Size) -> (Id, BitSet)? {
     none => identical(spares, old spares) and every _, slots in spares { not slots.has(slot) }
     some((heir, others)) => is_newest_using(old spares, slot, heir)
       and is_split((old spares)[heir], slot, others)
+      and spares.size == old spares.size - 1
       and (every id: Id { spares.has(id) == (id != heir and (old spares).has(id)) })
       and every id, slots in spares { sums.is_recited(slots, (old spares)[id], slot, others) }
   }
@@ -452,7 +461,8 @@ pub spec fn XorMap.keeps_all_but(self, before: XorMap, id: Id) -> Bool {
   }
 }
 
-// Whether the entry is in the independent set, as opposed to being redundant or absent.
+// Whether the entry is in the independent set, as opposed to being redundant or absent. That the
+// set deserves its name is a law in proved.stet.
 pub spec fn XorMap.is_independent(self, id: Id) -> Bool { @basis.has(id) }
 
 pub spec fn XorMap.are_independent(self, ids: [Id]) -> Bool {

@@ -97,3 +97,36 @@ proof fn unused_slot_is_not_needed(map: XorMap, spare: Id, id: Id) {
   prove map.gives_key(ids, map.entries[spare].key)
   prove not ids.has(id)
 }
+
+// An independent entry that's listed once picks its slot.
+proof fn listed_slot_is_picked(map: XorMap, ids: [Id], slot: Size) {
+  require map.are_independent(ids), is_ascending(ids), ids.size > 0
+  require slot < map.basis.size, map.basis[slot] == ids[ids.size - 1]
+  claim map.slots_for_all(ids).has(slot)
+
+  earlier = ids[..ids.size - 1]
+  prove every id in earlier { id < ids[ids.size - 1] }
+  picked_slot_is_listed(map, earlier, slot)
+}
+
+// If some independent entries canceled out, they'd have no pivot, though they pick a slot.
+internal proof fn nothing_cancels(map: XorMap, ids: [Id]) {
+  require map.are_independent(ids), is_ascending(ids), ids.size > 0
+  claim any bit: Int { combined_bit(map.entries, ids, :key_bit(bit)) }
+
+  if (every bit: Int { not combined_bit(map.entries, ids, :key_bit(bit)) })
+      and map.basis.find(ids[ids.size - 1]) is some(slot) {
+    slots_give_entries(map, ids)
+    listed_slot_is_picked(map, ids, slot)
+    echelon.no_pivot_no_entry(map.echelon.rows, map.echelon.held, map.slots_for_all(ids))
+  }
+}
+
+// The entries that aren't independent are the spares, so there are as many of each.
+proof fn count_independent(map: XorMap) {
+  claim map.entries.keys().count(id => map.is_independent(id)) == map.echelon.rows.size
+
+  redundant = map.entries.keys().filter(id => not map.is_independent(id))
+  pigeonhole(redundant, id => id, map.spares.keys())
+  pigeonhole(map.spares.keys(), id => id, redundant)
+}
