@@ -83,6 +83,8 @@ claims of the standard library and `bitset`, and on memory not running out.
   they combine to.
 - An insertion is new, redundant or contradictory just as the table says, and fails only for a value
   of the wrong size. One that's stored gets the next id, counting from 0, and alters no other entry.
+- An entry that's stored is read back with the same value, and no insertion loses or changes a value
+  that the map already gave (proved.stet).
 - A contradictory or failed insertion changes nothing. The entries that a contradiction names combine
   to its key and to another value.
 - An insertion announces exactly the single bits that had no answer before it and have one after,

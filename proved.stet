@@ -1,6 +1,6 @@
 // Laws about the whole map, and about several calls, which are stated on a function that makes
 // them. This file is only here for its proofs, and the package's users can't import it.
-import ./xormap { Answer, Bits, Id, XorMap, is_ascending }
+import ./xormap { Answer, Bits, Entry, Id, Insertion, XorMap, is_ascending }
 
 // The entries that `rank` counts really are independent: no combination of them cancels out. By the
 // claims of `get`, they also give every key that all the entries do.
@@ -9,6 +9,44 @@ pub proof fn independent_entries_never_cancel(map: XorMap, ids: [Id], key: Bits)
   claim any bit: Int { key.has(bit) }
 
   xormap.nothing_cancels(map, ids)
+}
+
+// An entry that's stored is read back as it was given.
+pub fn insert_then_get(edit map: XorMap, key: Bits, value: [u8]) -> (Insertion, Answer?) {
+  claim if succeeds and result.0 is not :contradictory(_) {
+    result.1 is some(answer) and answer.value == value
+  }
+
+  insertion = map.insert(key, value)
+  after = map.get(key)
+  proof if insertion is :new(id, _) | :redundant(id) {
+    xormap.entry_combines_to_itself(map, old map, id, key, value)
+    if after is some(answer) { xormap.one_value(map, [id], key, answer.value, value) }
+  }
+
+  (insertion, after)
+}
+
+// No insertion loses or changes a value that the map already gave.
+pub fn get_around_insert(edit map: XorMap, key: Bits, inserted: Entry) -> (Answer?, Answer?) {
+  claim if succeeds and result.0 is some(before) {
+    result.1 is some(after) and after.value == before.value
+  }
+
+  first = map.get(key)
+  insertion = map.insert(inserted.key, inserted.value)
+  second = map.get(key)
+  proof if first is some(before) {
+    if insertion is :new(id, _) | :redundant(id) {
+      xormap.gain_keeps_combination(map, old map, id, before.sources, key, before.value)
+    }
+
+    if second is some(after) {
+      xormap.one_value(map, before.sources, key, before.value, after.value)
+    }
+  }
+
+  (first, second)
 }
 
 // Removing one entry loses nothing that the others gave, and changes none of their values.

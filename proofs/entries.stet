@@ -111,3 +111,57 @@ internal proof fn others_are_unaffected(map: XorMap, before: XorMap, id: Id, oth
     others_are_unaffected(map, before, id, others[..others.size - 1])
   }
 }
+
+internal proof fn entry_combines_to_itself(
+  map: XorMap,
+  before: XorMap,
+  id: Id,
+  key: Bits,
+  value: [u8],
+) {
+  require map.has_gained(before, id, key, value)
+  claim map.combines_to([id], key, value)
+
+  prove every place: Place {
+    combined_bit(map.entries, [id], place) == has_bit(key, value, place)
+  }
+}
+
+internal proof fn gain_keeps_combination(
+  map: XorMap,
+  before: XorMap,
+  id: Id,
+  ids: [Id],
+  key: Bits,
+  value: [u8],
+) {
+  require map.keeps_all_but(before, id),
+    before.entry(id) is none,
+    before.combines_to(ids, key, value)
+  claim map.combines_to(ids, key, value)
+
+  prove not ids.has(id)
+
+  others_are_unaffected(map, before, id, ids)
+}
+
+// The claims describe a value one bit at a time, and that leaves only one value.
+internal proof fn one_value(map: XorMap, ids: [Id], key: Bits, a: [u8], b: [u8]) {
+  require map.combines_to(ids, key, a), map.combines_to(ids, key, b)
+  claim a == b
+
+  prove every at in 0..a.size { a[at] == b[at] } by {
+    prove every bit: BitInByte { value_has(a, at, bit) == value_has(b, at, bit) }
+    same_bits_same_byte(a, b, at)
+  }
+}
+
+proof fn same_bits_same_byte(a: [u8], b: [u8], at: Size) {
+  require at < a.size, at < b.size
+  require every bit: BitInByte { value_has(a, at, bit) == value_has(b, at, bit) }
+  claim a[at] == b[at]
+
+  prove every bit in 0..8 { ((a[at] >> bit) & 1) == ((b[at] >> bit) & 1) } by {
+    prove value_has(a, at, bit) == value_has(b, at, bit)
+  }
+}
