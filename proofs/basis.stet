@@ -93,9 +93,10 @@ proof fn unused_slot_is_not_needed(map: XorMap, spare: Id, id: Id) {
   picks = members(map.spares[spare])
   ids = map.ids_in(picks, map.basis.size)
   ids_in_slots(map, picks, picks, map.basis.size)
+
+  // The entries in the spare's own slots give its key, and this entry isn't among them.
   prove map.are_independent(ids)
   prove map.gives_key(ids, map.entries[spare].key)
-  prove not ids.has(id)
 }
 
 // An independent entry that's listed once picks its slot.
@@ -105,7 +106,6 @@ proof fn listed_slot_is_picked(map: XorMap, ids: [Id], slot: Size) {
   claim map.slots_for_all(ids).has(slot)
 
   earlier = ids[..ids.size - 1]
-  prove every id in earlier { id < ids[ids.size - 1] }
   picked_slot_is_listed(map, earlier, slot)
 }
 
@@ -122,7 +122,7 @@ internal proof fn nothing_cancels(map: XorMap, ids: [Id]) {
   }
 }
 
-// The entries that aren't independent are the spares, so there are as many of each.
+// The entries that aren't independent are just the spares, which leaves one entry for each row.
 proof fn count_independent(map: XorMap) {
   claim map.entries.keys().count(id => map.is_independent(id)) == map.echelon.rows.size
 

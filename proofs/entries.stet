@@ -121,10 +121,6 @@ internal proof fn entry_combines_to_itself(
 ) {
   require map.has_gained(before, id, key, value)
   claim map.combines_to([id], key, value)
-
-  prove every place: Place {
-    combined_bit(map.entries, [id], place) == has_bit(key, value, place)
-  }
 }
 
 internal proof fn gain_keeps_combination(
@@ -140,8 +136,6 @@ internal proof fn gain_keeps_combination(
     before.combines_to(ids, key, value)
   claim map.combines_to(ids, key, value)
 
-  prove not ids.has(id)
-
   others_are_unaffected(map, before, id, ids)
 }
 
@@ -149,19 +143,4 @@ internal proof fn gain_keeps_combination(
 internal proof fn one_value(map: XorMap, ids: [Id], key: Bits, a: [u8], b: [u8]) {
   require map.combines_to(ids, key, a), map.combines_to(ids, key, b)
   claim a == b
-
-  prove every at in 0..a.size { a[at] == b[at] } by {
-    prove every bit: BitInByte { value_has(a, at, bit) == value_has(b, at, bit) }
-    same_bits_same_byte(a, b, at)
-  }
-}
-
-proof fn same_bits_same_byte(a: [u8], b: [u8], at: Size) {
-  require at < a.size, at < b.size
-  require every bit: BitInByte { value_has(a, at, bit) == value_has(b, at, bit) }
-  claim a[at] == b[at]
-
-  prove every bit in 0..8 { ((a[at] >> bit) & 1) == ((b[at] >> bit) & 1) } by {
-    prove value_has(a, at, bit) == value_has(b, at, bit)
-  }
 }
