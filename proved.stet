@@ -13,6 +13,7 @@ pub proof fn independent_entries_never_cancel(map: XorMap, ids: [Id], key: Bits)
 
 // An entry that's stored is read back as it was given.
 pub fn insert_then_get(edit map: XorMap, key: Bits, value: [u8]) -> (Insertion, Answer?) {
+  claim fails == (value.size != old map.value_size)
   claim if succeeds and result.0 is not :contradictory(_) {
     result.1 is some(answer) and answer.value == value
   }
@@ -29,6 +30,8 @@ pub fn insert_then_get(edit map: XorMap, key: Bits, value: [u8]) -> (Insertion, 
 
 // No insertion loses or changes a value that the map already gave.
 pub fn get_around_insert(edit map: XorMap, key: Bits, inserted: Entry) -> (Answer?, Answer?) {
+  claim fails == (inserted.value.size != old map.value_size)
+  claim if succeeds { result.0 == (old map).get(key) }
   claim if succeeds and result.0 is some(before) {
     result.1 is some(after) and after.value == before.value
   }
