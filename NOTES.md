@@ -18,6 +18,9 @@
 5. I'm told of a single bit, with its value, by exactly the insertion that makes it known.
 6. A removal takes out only the entry that I named. Everything that follows from the others,
    including those that were redundant, is still found, and nothing else is.
+7. The entries that answers cite are independent, so no combination of them cancels out, and `rank`
+   counts them.
+8. No key, value or id that I pass makes the map panic.
 
 ## Other rules
 - The key with no bits always has the value zero, and no sources. Inserting it is redundant with that
@@ -26,7 +29,8 @@
   entry isn't cited until it has stood in for a removed one, even when its own key is looked up.
 - A contradiction names one combination too. Removing one of those entries may leave the conflict in
   place, if a redundant entry stands in for it.
-- When several redundant entries could stand in for a removed one, the newest does.
+- A redundant entry could stand in for a removed one if the remaining independent entries don't give
+  its key. When several could, the newest does.
 - Inserting the same entry twice stores it twice, under two ids.
 - A contradictory or failed insertion uses up no id.
 - A removal doesn't report the bits that it makes unknown. They're announced again if they become

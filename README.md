@@ -93,15 +93,22 @@ claims of the standard library and `bitset`, and on memory not running out.
   others combined to is still found, and no answer cites the one that was removed (proved.stet).
   Removing an id that isn't there changes nothing.
 - An answer cites only independent entries. An entry becomes one by being new, or by standing in for
-  one that's removed. If any redundant entries could stand in, the newest of them does, and no other.
-- `ids` lists exactly the entries that are in the map, oldest first, and `size` counts them.
+  one that's removed, and stays one until it's removed itself. If any redundant entries could stand
+  in, the newest of them does, and no other.
 - `rank` counts the independent entries, and no combination of those cancels out (proved.stet).
-- `get`, `insert`, `remove` and `known_bits` always end, and never panic, but for running out of ids.
+- `ids` lists exactly the entries that are in the map, oldest first, and `size` counts them.
+- `get`, `insert`, `remove`, `known_bits` and `ids` always end. No call on a map panics, except that
+  `insert` does once the map has stored 2^56 entries and has no ids left. That's checked at run time.
+
+The proofs stop at the map's own calls. They don't cover time or memory, or the making of a key, so a
+huge bit position from outside can still use up memory (see Cost).
 
 ## What's only tested
-- That the map answers for 2^rank keys. tests/model.tests checks
-  this and the rules above against a model that lists every combination of its entries.
-- That a steady turnover of entries reuses the map's slots, and that it works at the sizes above.
-- That the example above builds in a new project, and prints what's shown (test/readme.sh).
-
-The count of ids is checked at run time, and `insert` panics once a map has stored 2^56 entries.
+- That the map answers for 2^rank keys. tests/model.tests checks this and the rules above against a
+  model that lists every combination of five bits. tests/wide.tests checks the rules above against
+  plain elimination, with up to 160 independent entries. Both say exactly which entries are cited.
+- That a steady turnover of entries reuses the map's slots.
+- That it works at the sizes above, where test/scale.stet checks the values and a sample of the
+  sources. It prints the times, but doesn't hold them to a limit.
+- That the example above builds in a new project and prints what's shown (test/readme.sh), the
+  demo's output, and the wording of `WrongValueSize`.
