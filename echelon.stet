@@ -79,6 +79,26 @@ pub fn Echelon.solved_bits(self) -> List<Size> {
   @rows.filter_map((pivot, row) => if row.is_solved(pivot) { pivot } else { none })
 }
 
+// Chooses a pivot from what `reduce` left of a key, or returns none if it left nothing. Any bit
+// would do, but `add` rewrites each row that has it, so this takes the end that fewer rows have.
+pub fn Echelon.choose_pivot(self, rest: Row) -> Size? {
+  claim if result is some(pivot) { rest.bits.has(pivot) }
+  claim if result is none {
+    every bit: Int { not rest.bits.has(bit) }
+  }
+
+  bits = rest.bits.list()
+  highest = try bits.last()
+  lowest = bits[0]
+  if lowest != highest and @count_having(lowest) < @count_having(highest) {
+    lowest
+  } else {
+    highest
+  }
+}
+
+fn Echelon.count_having(self, bit: Size) -> Int { @rows.count((_, row) => row.bits.has(bit)) }
+
 // Adds an entry in a vacant slot, given what `reduce` left of its key, and makes one of those bits
 // a pivot. Returns the bits that this solves, in no particular order.
 pub fn Echelon.add(

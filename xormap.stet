@@ -194,7 +194,7 @@ pub fn XorMap.insert(edit self, key: Bits, value: [u8]) -> Insertion fails Wrong
   }
 
   rest = @echelon.reduce(key)
-  if rest.first_bit() is some(pivot) {
+  if @echelon.choose_pivot(rest) is some(pivot) {
     (id, solved) = @add_to_basis(Entry { key, value }, rest, pivot)
     return :new(id, @known(solved))
   }
