@@ -2,7 +2,8 @@
 // so it doesn't depend on the machine.
 import random
 import runtime
-import xormap { Bits, XorMap }
+import tasks
+import xormap { Bits, Id, XorMap }
 
 fn steps_so_far() -> Int {
   runtime.read(:test_steps) else panic("a test counts its steps")
@@ -49,4 +50,40 @@ test "linked pairs cost little more than single bits, however they're numbered a
 
   singles = List.filled_by(link_count, bit => Bits.of([bit]))
   expect work_to_insert(links) <= 4 * work_to_insert(singles)
+}
+
+// A set that has ever had this bit takes a megabyte.
+const far_bit = 1 << 23
+
+// This is plenty for a map with a few hundred keys of 64 bits.
+const small_map_bytes = 100_000
+
+// The runtime only counts memory for work that has a limit. This one is never reached.
+const counted = tasks.Limits { memory: 1 << 30 }
+
+fn memory_left() -> Int {
+  runtime.read(:memory_left) else panic("memory is being counted")
+}
+
+fn near_key(edit rng: random.Rng) -> Bits { Bits.of_words([rng.next()]) }
+
+test "a far bit costs nothing once its entry is removed" {
+  is_still_in_key = each(true, false)
+  tasks.isolated(limits: counted, () => {
+    start = memory_left()
+    var rng = random.new(1), map = XorMap.new(0)
+    for number in 0..32 {
+      var key = near_key(edit rng)
+      if number == 0 {
+        key.add(far_bit)
+        if not is_still_in_key { key.remove(far_bit) }
+      }
+
+      _ = map.insert(key, [])
+    }
+
+    for number in reverse 0..8 { _ = map.remove(Id(number)) }
+    expect start - memory_left() <= small_map_bytes
+    expect map.rank() == 24
+  })
 }
