@@ -32,6 +32,8 @@ pub type Echelon { pub readonly rows: Map<Size, Row>, pub readonly held: ProofOn
   claim are_reduced(@rows)
   claim every _, row in @rows { row.is_sum(@held) }
   claim pivots_tell_apart(@rows, @held)
+  // So a far bit can't spread to the rows of nearer ones, which would keep the room for it.
+  claim every pivot, row in @rows { is_near_top(pivot, row.bits) }
 
 pub fn Echelon.new() -> Echelon {
   claim result.rows.size == 0 and result.held.is_empty()
@@ -230,6 +232,13 @@ fn Echelon.pivot_citing(self, slot: Size) -> Size {
 pub spec fn are_reduced(rows: Map<Size, Row>) -> Bool {
   every pivot, row in rows {
     every other, _ in rows { row.bits.has(other) == (other == pivot) }
+  }
+}
+
+// No bit's position has more binary digits than this one's, so none is as much as twice as high.
+pub spec fn is_near_top(pivot: Size, bits: BitSet) -> Bool {
+  every bit: Size {
+    if bits.has(bit) { bit.bit_width() <= pivot.bit_width() }
   }
 }
 

@@ -87,3 +87,40 @@ test "a far bit costs nothing once its entry is removed" {
     expect map.rank() == 24
   })
 }
+
+// Returns a key that usually has no far bits, and the bytes that it takes. Far bits are drawn from
+// a few, so that they often cancel, and a key may have lost one again.
+fn mixed_key(edit rng: random.Rng) -> (Bits, Int) {
+  var key = if rng.chance(0.5) { near_key(edit rng) } else { Bits.of([rng.below(64)]) }
+  var highest = 63
+  while rng.chance(0.1) {
+    bit = (far_bit >> rng.below(4)) + rng.below(2)
+    highest = max(highest, bit)
+    key.add(bit)
+    if rng.chance(0.3) { key.remove(bit) }
+  }
+
+  (key, highest / 8)
+}
+
+// An entry is stored once, and accounts for a row of up to twice its width. The rest of the limit
+// is for room that a set has reserved to grow into.
+test "the map's memory follows the keys that it has now, whatever it had before" (seed: Int) {
+  tasks.isolated(limits: counted, () => {
+    start = memory_left()
+    var rng = random.new(seed), map = XorMap.new(0), key_bytes = List<Int>()
+    usual_size = 4 + rng.below(60)
+    for _ in 0..150 {
+      if rng.below(2 * usual_size) < map.size() {
+        _ = map.remove(rng.choice(map.ids()) else panic("the map has an entry"))
+      } else {
+        (key, bytes) = mixed_key(edit rng)
+        _ = map.insert(key, [])
+        key_bytes.push(bytes)
+      }
+
+      present_bytes = map.ids().sum(id => key_bytes[Int(id)])
+      expect start - memory_left() <= small_map_bytes + 5 * present_bytes
+    }
+  })
+}
