@@ -82,16 +82,18 @@ pub fn Echelon.solved_bits(self) -> List<Size> {
 }
 
 // Chooses a pivot from what `reduce` left of a key, or returns none if it left nothing. Any bit
-// would do, but `add` rewrites each row that has it, so this takes the end that fewer rows have.
+// near the top would do, but `add` rewrites each row that has it, so this takes the highest or the
+// lowest of those, whichever fewer rows have.
 pub fn Echelon.choose_pivot(self, rest: Row) -> Size? {
-  claim if result is some(pivot) { rest.bits.has(pivot) }
+  claim if result is some(pivot) { rest.bits.has(pivot) and is_near_top(pivot, rest.bits) }
   claim if result is none {
     every bit: Int { not rest.bits.has(bit) }
   }
 
   bits = rest.bits.list()
   highest = try bits.last()
-  lowest = bits[0]
+  lowest = bits.first_where(bit => bit.bit_width() == highest.bit_width())
+    else panic("the highest bit is near the top")
   if lowest != highest and @count_having(lowest) < @count_having(highest) {
     lowest
   } else {
@@ -113,6 +115,7 @@ pub fn Echelon.add(
   proved require slot < sums.slot_limit and not @held.has(slot)
   proved require rest.is_rest_of(entry.key, @held) and rest.bits.has(pivot)
   proved require every bit, _ in @rows { not rest.bits.has(bit) }
+  proved require is_near_top(pivot, rest.bits)
   claim identical(@held, (old @held).with_entry(slot, entry))
   claim @rows.size == old @rows.size + 1
   claim every bit: Size {
@@ -121,7 +124,8 @@ pub fn Echelon.add(
 
   claim are_distinct(result)
 
-  var added = rest
+  // A set keeps the room for bits that it has lost, and passes it on, so the row gets a new one.
+  var added = Row { bits: BitSet.of(rest.bits.list()), slots: rest.slots }
   added.slots.add(slot)
   @held = proof_only(@held.with_entry(slot, entry))
   proof rest_becomes_sum(added, old rest, old @held, slot, entry)
@@ -184,14 +188,15 @@ pub fn recite(edit slots: BitSet, slot: Size, others: BitSet) {
   if slots.has(slot) { slots.toggle_all(others) }
 }
 
-// Forgets whatever can't be made without this slot. One row that cites it is given up, and cancels
-// it from the rest. That row's pivot becomes an ordinary bit, and the other pivots are untouched.
+// Forgets whatever can't be made without this slot. The lowest row that cites it is given up, and
+// cancels it from the rest. That row's pivot becomes an ordinary bit, and the other pivots are
+// untouched.
 pub fn Echelon.drop_slot(edit self, slot: Size) {
   proved require slot < sums.slot_limit and @held.has(slot)
   claim identical(@held, (old @held).without(slot))
   claim @rows.size == old @rows.size - 1
 
-  pivot = @pivot_citing(slot)
+  pivot = @lowest_pivot_citing(slot)
   dropped = @rows.swap_remove(pivot) else panic("a pivot has a row")
   @held = proof_only(@held.without(slot))
   for _, edit row in @rows {
@@ -215,16 +220,16 @@ pub fn Echelon.drop_slot(edit self, slot: Size) {
   proof dropping_tells_apart(old @rows, @rows, old @held, slot, pivot)
 }
 
-fn Echelon.pivot_citing(self, slot: Size) -> Size {
+fn Echelon.lowest_pivot_citing(self, slot: Size) -> Size {
   proved require slot < sums.slot_limit and @held.has(slot)
   claim @rows.get(result) is some(row) and row.slots.has(slot)
-
-  proof some_row_cites(self, slot)
-  for pivot, row in @rows {
-    if row.slots.has(slot) { return pivot }
+  claim every pivot, row in @rows {
+    if row.slots.has(slot) { result <= pivot }
   }
 
-  panic("some row cites each occupied slot")
+  proof some_row_cites(self, slot)
+  citing = @rows.filter_map((pivot, row) => if row.slots.has(slot) { pivot } else { none })
+  citing.min() else panic("some row cites each occupied slot")
 }
 
 // The claims above are written in terms of these definitions, which are never compiled.

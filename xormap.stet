@@ -214,6 +214,7 @@ fn XorMap.add_to_basis(
   proved require entry.value.size == @value_size
   proved require rest.is_rest_of(entry.key, @echelon.held) and rest.bits.has(pivot)
   proved require every bit, _ in @echelon.rows { not rest.bits.has(bit) }
+  proved require echelon.is_near_top(pivot, rest.bits)
   claim @has_gained(old self, result.0, old entry.key, old entry.value)
   claim every bit: Size {
     result.1.has(bit) == (@knows_bit(bit) and not (old self).knows_bit(bit))

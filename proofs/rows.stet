@@ -22,7 +22,7 @@ proof fn xor_keeps_sum(row: Row, a: Row, b: Row, held: Held) {
 
 proof fn rest_becomes_sum(added: Row, rest: Row, held: Held, slot: Size, entry: Entry) {
   require slot < sums.slot_limit, not held.has(slot), rest.is_rest_of(entry.key, held)
-  require identical(added.bits, rest.bits)
+  require every bit: Int { added.bits.has(bit) == rest.bits.has(bit) }
   require every other: Int {
     added.slots.has(other) == (other == slot or rest.slots.has(other))
   }

@@ -91,7 +91,7 @@ fn dense_decoding(count: Size, packet_size: Size) {
   }
 }
 
-// Each insertion rewrites every row, and nothing is known until the last one.
+// Nothing is known until the last insertion, which rewrites every row.
 fn long_chain(length: Size) {
   var map = XorMap.new(1)
   timed("solve a chain of {length} bits", () => {
