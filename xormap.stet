@@ -67,6 +67,7 @@ pub type XorMap {
 
 // Returns an empty map, each of whose values will have this many bytes.
 pub fn XorMap.new(value_size: Size) -> XorMap {
+  claim never panics
   claim result.value_size == value_size and every id: Id { result.entry(id) is none }
   claim result.stored_count == 0
 
