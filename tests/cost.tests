@@ -52,6 +52,25 @@ test "linked pairs cost little more than single bits, however they're numbered a
   expect work_to_insert(links) <= 4 * work_to_insert(singles)
 }
 
+// Returns the work that it takes to remove these keys again, in this order of their ids.
+fn work_to_remove(keys: [Bits], numbers: [Size]) -> Int {
+  var map = XorMap.new(0)
+  for key in keys { _ = map.insert(key, []) }
+  start = steps_so_far()
+  for number in numbers { expect map.remove(Id(number)) is not none }
+  steps_so_far() - start
+}
+
+test "a chain costs little more to remove than single bits, in any order" {
+  var rng = random.new(1)
+  first = each(0, link_count)
+  bits = arranged(link_count, each(Order.all), edit rng).map(at => first + at)
+  numbers = arranged(link_count, each(Order.all), edit rng)
+  links = bits.map(bit => Bits.of([bit, bit + 1]))
+  singles = bits.map(bit => Bits.of([bit]))
+  expect work_to_remove(links, numbers) <= 4 * work_to_remove(singles, numbers)
+}
+
 // A set that has ever had this bit takes a megabyte.
 const far_bit = 1 << 23
 
