@@ -188,15 +188,14 @@ pub fn recite(edit slots: BitSet, slot: Size, others: BitSet) {
   if slots.has(slot) { slots.toggle_all(others) }
 }
 
-// Forgets whatever can't be made without this slot. The lowest row that cites it is given up, and
-// cancels it from the rest. That row's pivot becomes an ordinary bit, and the other pivots are
-// untouched.
+// Forgets whatever can't be made without this slot. One row that cites it is given up, and cancels
+// it from the rest. That row's pivot becomes an ordinary bit, and the other pivots are untouched.
 pub fn Echelon.drop_slot(edit self, slot: Size) {
   proved require slot < sums.slot_limit and @held.has(slot)
   claim identical(@held, (old @held).without(slot))
   claim @rows.size == old @rows.size - 1
 
-  pivot = @lowest_pivot_citing(slot)
+  pivot = @pivot_to_drop(slot)
   dropped = @rows.swap_remove(pivot) else panic("a pivot has a row")
   @held = proof_only(@held.without(slot))
   for _, edit row in @rows {
@@ -220,16 +219,20 @@ pub fn Echelon.drop_slot(edit self, slot: Size) {
   proof dropping_tells_apart(old @rows, @rows, old @held, slot, pivot)
 }
 
-fn Echelon.lowest_pivot_citing(self, slot: Size) -> Size {
+// Chooses among the narrowest rows that cite the slot, so that no far bit spreads. It takes the
+// middle one, since with either end, removing a chain from that end would rewrite it all each time.
+fn Echelon.pivot_to_drop(self, slot: Size) -> Size {
   proved require slot < sums.slot_limit and @held.has(slot)
   claim @rows.get(result) is some(row) and row.slots.has(slot)
   claim every pivot, row in @rows {
-    if row.slots.has(slot) { result <= pivot }
+    if row.slots.has(slot) { result.bit_width() <= pivot.bit_width() }
   }
 
   proof some_row_cites(self, slot)
   citing = @rows.filter_map((pivot, row) => if row.slots.has(slot) { pivot } else { none })
-  citing.min() else panic("some row cites each occupied slot")
+  lowest = citing.min() else panic("some row cites each occupied slot")
+  narrowest = citing.filter(pivot => pivot.bit_width() == lowest.bit_width())
+  narrowest[narrowest.size / 2]
 }
 
 // The claims above are written in terms of these definitions, which are never compiled.
