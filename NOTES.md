@@ -6,6 +6,15 @@
   of another size is refused and not padded, since padding would hide where a packet ends.
 - **Is a contradictory insertion remembered?** It "changes nothing", so it isn't. Removing the
   entries that it conflicted with doesn't bring it in, and the caller has to insert it again.
+- **Should a contradiction name every entry that's involved?** It names one combination. If an entry
+  was inserted twice, only one copy is named, and removing that leaves the conflict in place. Naming
+  the redundant ones too would take a pass over them, and the list wouldn't combine to the key.
+- **Does it matter which redundant entry stands in?** The newest does, which suits a sliding window,
+  but can make removing newest first quadratic (README.md, Cost). If the one of middle age did, both
+  orders would be quick, though oldest first would take about twice as long as it does.
+- **Should far bit positions be cheap, or refused?** They're neither. A key with bit 2^32 takes
+  512 MB, a higher one can end the program by using up its memory, and a stream whose positions keep
+  rising slows down as it goes. The spec gives no limit, and sparse keys would slow the dense ones.
 
 ## Rules that must always hold
 1. The entries cited for an answer are in the map, and combine exactly to the key that I asked for
@@ -20,7 +29,8 @@
    including those that were redundant, is still found, and nothing else is.
 7. The entries that answers cite are independent, so no combination of them cancels out, and `rank`
    counts them.
-8. No key, value or id that I pass makes the map panic.
+8. No key, value or id that I pass makes the map panic, as long as there's memory for it.
+9. A key with a far bit takes memory only while its entry is in the map.
 
 ## Other rules
 - The key with no bits always has the value zero, and no sources. Inserting it is redundant with that

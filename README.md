@@ -55,15 +55,26 @@ Keys can be of any width. Entries get the ids 0, 1, 2 and so on, and an id is ne
 |-|-|-|
 | `:new(id, known)` | no answer | It's stored. `known` has the single bits that have just become known, in ascending order. |
 | `:redundant(id)` | the same value | It's stored, and can stand in for an entry that's removed later. |
-| `:contradictory(conflict)` | another value | Nothing changes. `conflict` has that other value, and the entries that give it. |
+| `:contradictory(conflict)` | another value | Nothing changes. `conflict` has that other value, and one combination of entries that gives it. |
 
 ## Cost
-An insertion or a removal takes up to one pass over the independent keys, and a lookup does one
-exclusive-or for each bit of its key and each source. Removing an independent entry also takes a
-pass over the redundant ones. Each value is stored once.
+A lookup does one exclusive-or for each bit of its key and each source. An insertion or a removal
+does up to one for each independent key, so filling a map with n dense keys of n bits takes cubic
+time. Each value is stored once.
 
-Keys are dense: a key, and each row that it's combined into, takes a byte for every eight positions
-up to its highest bit. So number your bits from 0, and check a position that comes from outside.
+Keys are dense: a key takes a byte for every eight positions up to the highest bit that it has ever
+had, and the map keeps a few times that until the entry is removed. So number your bits from 0,
+reuse positions in a long stream, and check a position that comes from outside.
+
+Three costs are easy to miss:
+- Each bit that's announced, or listed by `known_bits`, costs a lookup. The insertion that solves a
+  chain of 8,192 packets of 1,400 bytes takes 3 s.
+- Removing an independent entry takes a pass over the redundant ones. That's rare if you remove
+  oldest first or at random. But if you keep removing the entry that has just stood in, it happens
+  each time. Removing the oldest of 100,000 entries and then the rest newest first takes 25 s, where
+  oldest first takes 0.1 s. Removing whatever a conflict names, until none is left, is slow too.
+- Every entry can take a bit for each independent entry that the map had at its fullest. To get that
+  back, insert the entries into a new map.
 
 test/scale.stet took these times on one x86-64 core, in 20 MB:
 
@@ -97,8 +108,9 @@ claims of the standard library and `bitset`, and on memory not running out.
   in, the newest of them does, and no other.
 - `rank` counts the independent entries, and no combination of those cancels out (proved.stet).
 - `ids` lists exactly the entries that are in the map, oldest first, and `size` counts them.
-- `get`, `insert`, `remove`, `known_bits` and `ids` always end. No call on a map panics, except that
-  `insert` does once the map has stored 2^56 entries and has no ids left. That's checked at run time.
+- `get`, `insert`, `remove`, `known_bits` and `ids` always end. Making a map and calling it never
+  panic, except that `insert` does once the map has stored 2^56 entries and has no ids left. That's
+  checked at run time.
 
 The proofs stop at the map's own calls. They don't cover time or memory, or the making of a key, so a
 huge bit position from outside can still use up memory (see Cost).
@@ -108,6 +120,8 @@ huge bit position from outside can still use up memory (see Cost).
   model that lists every combination of five bits. tests/wide.tests checks the rules above against
   plain elimination, with up to 160 independent entries. Both say exactly which entries are cited.
 - That a steady turnover of entries reuses the map's slots.
+- That a key with a far bit only takes memory while it's in the map, and that chains of linked bits
+  take little more work than single bits, upward, downward or shuffled (tests/cost.tests).
 - That it works at the sizes above, where test/scale.stet checks the values and a sample of the
   sources. It prints the times, but doesn't hold them to a limit.
 - That the example above builds in a new project and prints what's shown (test/readme.sh), the
