@@ -1,20 +1,12 @@
 # Notes
 
 ## Open questions about the spec
-- **Is a "byte value" one byte, or several?** Packet recovery needs several, so a value is a string
-  of bytes whose size is chosen when the map is made. A size of 1 gives the other reading. A value
-  of another size is refused and not padded, since padding would hide where a packet ends.
-- **Is a contradictory insertion remembered?** It "changes nothing", so it isn't. Removing the
-  entries that it conflicted with doesn't bring it in, and the caller has to insert it again.
-- **Should a contradiction name every entry that's involved?** It names one combination. If an entry
-  was inserted twice, only one copy is named, and removing that leaves the conflict in place. Naming
-  the redundant ones too would take a pass over them, and the list wouldn't combine to the key.
-- **Does it matter which redundant entry stands in?** The newest does, which suits a sliding window,
-  but can make removing newest first quadratic (README.md, Cost). If the one of middle age did, both
-  orders would be quick, though oldest first would take about twice as long as it does.
-- **Should far bit positions be cheap, or refused?** They're neither. A key with bit 2^32 takes
-  512 MB, a higher one can end the program by using up its memory, and a stream whose positions keep
-  rising slows down as it goes. The spec gives no limit, and sparse keys would slow the dense ones.
+- **Should a replacement be dropped if the earlier ones of the same call combine to it?** Retiring
+  has to store every redundant replacement, and also keep any stream in level memory, and some
+  streams can't have both. If packet n-1 is sent again after each mix of n-1 and n, the mix is always
+  the canceller, so each copy is replaced for ever, and the map gains an entry for every packet. The
+  map stores them, since that rule is exact and the caller can remove them. Dropping just those would
+  keep such a stream level, and keep rules 10 to 12, but it would change ids and sizes.
 
 ## Rules that must always hold
 1. The entries cited for an answer are in the map, and combine exactly to the key that I asked for
@@ -30,9 +22,20 @@
 7. The entries that answers cite are independent, so no combination of them cancels out, and `rank`
    counts them.
 8. No key, value or id that I pass makes the map panic, as long as there's memory for it.
-9. A key with a far bit takes memory only while its entry is in the map.
+9. A key with a far bit takes memory only while its entry is in the map. A replacement keeps no room
+   for a bit that was retired or canceled.
+10. Retiring forgets the retired bits and nothing else. A key that has one has no answer. Any other
+    key has the same value as before, or still has none.
+11. Each replacement is exactly the exclusive-or of the entries reported for it, and retiring never
+    increases the number of entries.
+12. Retiring costs me no redundancy. If I then remove entries that stayed, a key with no retired bit
+    has an answer just when it would have had one without the retiring.
 
 ## Other rules
+- A value of the wrong size is refused and not padded, since padding would hide where a packet ends.
+- A contradictory insertion isn't remembered. Removing or retiring what it conflicted with doesn't
+  bring it in.
+- No position is refused, however far. A key with bit 2^32 takes 512 MB.
 - The key with no bits always has the value zero, and no sources. Inserting it is redundant with that
   value, and with any other it's a contradiction that names no entries.
 - If several combinations give a key, an answer cites one, which needn't be the shortest. A redundant
@@ -46,3 +49,8 @@
 - A removal doesn't report the bits that it makes unknown. They're announced again if they become
   known again.
 - An id means something only to the map that gave it, and to later copies of that map.
+- A retired bit that wasn't known is forgotten without being reported.
+- An entry whose key has no bits never leaves in a retirement.
+- A replacement's sources have all left the map, so `entry` no longer finds them.
+- Retiring can't fail, but a replacement needs an id, so it panics as `insert` does once the map has
+  stored 2^56 entries.
