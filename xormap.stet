@@ -11,6 +11,7 @@ must only panic explicitly
 part proofs/entries, proofs/complete, proofs/basis
 
 import bitset { BitSet }
+import ./cancellers { Cancellers }
 import ./echelon { Echelon, Row, are_distinct }
 import ./proofs/sums { Held, are_occupied, members, sum }
 
@@ -36,6 +37,18 @@ pub type Insertion =
   | redundant(Id)
   // The key has the other value that's in this answer. Nothing is stored.
   | contradictory(Answer)
+
+pub data Retirement {
+  // The retired bits that were known just before, in ascending order.
+  known: List<KnownBit>,
+  // The entries that left the map because they had a retired bit, oldest first.
+  removed: List<Id>,
+  // The entries that were stored in their place, oldest first.
+  replacements: List<Replacement>,
+}
+
+// An entry that retiring stored, and the removed ones whose exclusive-or it is, oldest first.
+pub data Replacement { id: Id, sources: List<Id> }
 
 pub data WrongValueSize { expected: Size, actual: Size }
 
@@ -253,7 +266,7 @@ fn next_id(edit stored_count: Size) -> Id {
   id
 }
 
-// This is the only panic that `insert` is allowed, and only once it has stored this many entries.
+// This is the only panic that the map is allowed, and only once it has stored this many entries.
 fn ids_have_run_out(stored_count: Size) -> never {
   proved require stored_count == 1 << 56
 
@@ -335,6 +348,54 @@ fn newest_spare_using(spares: Map<Id, BitSet>, slot: Size) -> Id? {
   spares.filter_map((id, slots) => if slots.has(slot) { id } else { none }).max()
 }
 
+// Forgets these bits and nothing else, so that their positions can be used again. The entries that
+// have any of them are replaced by combinations of those entries that have none.
+pub fn XorMap.retire(edit self, bits: Bits) -> Retirement {
+  known = @known(@echelon.solved_bits().filter(bit => bits.has(bit)))
+  removed = @ids_having(bits)
+  mixes = @mixes_without(bits, removed)
+  for id in removed { _ = @remove(id) }
+  Retirement { known, removed, replacements: @add_mixes(mixes) }
+}
+
+// Returns the entries that have any of these bits, oldest first.
+fn XorMap.ids_having(self, bits: Bits) -> List<Id> {
+  @entries.filter_map((id, entry) => if entry.key.has_any(bits) { id } else { none }).sorted()
+}
+
+// A replacement that hasn't been stored yet.
+data Mix { entry: Entry, sources: List<Id> }
+
+fn XorMap.mixes_without(self, bits: Bits, leaving: [Id]) -> List<Mix> {
+  var older = Cancellers.new(), mixes = List<Mix>()
+  for id in leaving {
+    var sources = older.find_or_add(id, @entries[id].key, bits) else continue
+    sources.push(id)
+    key = @combine_keys(sources)
+    if key.first_from(0) is none { continue }
+    mixes.push(Mix { entry: Entry { key, value: @combine_values(sources) }, sources })
+  }
+
+  mixes
+}
+
+fn XorMap.add_mixes(edit self, take mixes: List<Mix>) -> List<Replacement> {
+  var replacements = List<Replacement>()
+  for mix in take mixes {
+    replacements.push(Replacement { id: @add_quietly(mix.entry), sources: mix.sources })
+  }
+
+  replacements
+}
+
+// Stores an entry that can't be contradictory. `insert` would also look up each bit that this makes
+// known again, which in a stream can be the whole window for every packet.
+fn XorMap.add_quietly(edit self, take entry: Entry) -> Id {
+  rest = @echelon.reduce(entry.key)
+  pivot = @echelon.choose_pivot(rest) else return @add_spare(entry, rest.slots)
+  @add_to_basis(entry, rest, pivot).0
+}
+
 fn occupy_slot(edit basis: List<Id?>, id: Id) -> Size {
   if basis.find(none) is some(slot) {
     basis[slot] = id
@@ -377,6 +438,14 @@ fn XorMap.bit_value(self, bit: Size) -> List<u8> {
   answer = @answer(@echelon.rows[bit].slots)
   prove @gives_bit(answer.sources, bit, answer.value)
   answer.value
+}
+
+fn XorMap.combine_keys(self, ids: [Id]) -> Bits {
+  var key = Bits.new()
+  for id in ids { key.toggle_all(@entries[id].key) }
+
+  // A new set keeps no room for the far bits that have canceled.
+  Bits.of(key.list())
 }
 
 fn XorMap.combine_values(self, ids: [Id]) -> List<u8> {

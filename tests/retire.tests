@@ -1,0 +1,90 @@
+// Examples of retiring bits. Every value is one byte.
+import xormap { Answer, Bits, Id, Insertion, KnownBit, Replacement, Retirement, XorMap }
+
+fn map_of(entries: [(List<Size>, u8)]) -> XorMap {
+  var map = XorMap.new(1)
+  for (bits, value) in entries { expect put(edit map, bits, value) is not :contradictory(_) }
+  map
+}
+
+fn put(edit map: XorMap, bits: [Size], value: u8) -> Insertion {
+  map.insert(Bits.of(bits), [value])
+}
+
+fn holds(map: XorMap, id: Id, bits: [Size], value: u8) -> Bool {
+  map.entry(id) is some(entry) and entry.key.list() == bits and entry.value == [value]
+}
+
+fn cited(value: u8, sources: [Id]) -> Answer { Answer { value: [value], sources } }
+
+fn known(bit: Size, value: u8) -> KnownBit { KnownBit { bit, value: [value] } }
+
+fn made(id: Id, sources: [Id]) -> Replacement { Replacement { id, sources } }
+
+test "retiring a bit keeps what its entries said about the others, and frees its position" {
+  var map = map_of([([0], 0x01), ([0, 1], 0x03), ([1, 2], 0x06)])
+  expect map.retire(Bits.of([0]))
+    == Retirement { known: [known(0, 0x01)], removed: [0, 1], replacements: [made(3, [0, 1])] }
+  expect holds(map, 3, [1], 0x02)
+  expect map.get(Bits.of([0])) is none and map.get(Bits.of([2])) == cited(0x04, [2, 3])
+  expect map.remove(0) is none
+  expect put(edit map, [0, 2], 0x0d) == :new(4, [known(0, 0x09)])
+}
+
+test "a bit that was never known can be retired, and its replacement named in a conflict" {
+  var map = map_of([([0, 1], 0x03), ([0, 2], 0x05)])
+  expect map.retire(Bits.of([0]))
+    == Retirement { known: [], removed: [0, 1], replacements: [made(2, [0, 1])] }
+  expect holds(map, 2, [1, 2], 0x06)
+  expect put(edit map, [1, 2], 0x07) == :contradictory(cited(0x06, [2]))
+  expect put(edit map, [2], 0x04) == :new(3, [known(1, 0x02), known(2, 0x04)])
+}
+
+test "a redundant replacement is stored, and can stand in" {
+  var map = map_of([([1, 2], 0x06), ([0, 1], 0x03), ([0, 2], 0x05)])
+  expect map.retire(Bits.of([0]))
+    == Retirement { known: [], removed: [1, 2], replacements: [made(3, [1, 2])] }
+  expect holds(map, 3, [1, 2], 0x06)
+  expect map.size() == 2 and map.rank() == 1 and map.get(Bits.of([1, 2])) == cited(0x06, [0])
+  _ = map.remove(0)
+  expect map.get(Bits.of([1, 2])) == cited(0x06, [3])
+}
+
+test "several bits are retired at once, and a replacement with no bits uses no id" {
+  var map =
+    map_of([([0, 1, 2], 0x07), ([0, 3], 0x09), ([0, 3], 0x09), ([1, 4], 0x12), ([0, 1], 0x03)])
+  expect map.retire(Bits.of([0, 1])) == Retirement {
+    known: [],
+    removed: [0, 1, 2, 3, 4],
+    replacements: [made(5, [0, 1, 3]), made(6, [0, 4])],
+  }
+
+  expect holds(map, 5, [2, 3, 4], 0x1c) and holds(map, 6, [2], 0x04)
+  expect map.ids() == [5, 6] and map.get(Bits.of([3, 4])) == cited(0x18, [5, 6])
+}
+
+test "an entry that stayed stands in before any replacement is stored" {
+  var map = map_of([([0], 0x01), ([0, 1], 0x03), ([1], 0x02), ([1], 0x02)])
+  expect map.retire(Bits.of([0]))
+    == Retirement { known: [known(0, 0x01)], removed: [0, 1], replacements: [made(4, [0, 1])] }
+  expect holds(map, 4, [1], 0x02)
+  expect map.size() == 3 and map.rank() == 1 and map.get(Bits.of([1])) == cited(0x02, [3])
+}
+
+test "retiring bits that no entry has does nothing, and a lone entry isn't replaced" {
+  var map = map_of([([], 0x00), ([0, 1], 0x03)])
+  nothing = Retirement { known: [], removed: [], replacements: [] }
+  expect map.retire(Bits.new()) == nothing
+  expect map.retire(Bits.of([5])) == nothing
+  expect map.retire(Bits.of([0, 5])) == Retirement { known: [], removed: [1], replacements: [] }
+  expect map.ids() == [0] and map.rank() == 0
+  expect put(edit map, [1], 0x07) == :new(2, [known(1, 0x07)])
+}
+
+test "a bit that a key or the retired set only used to have doesn't count" {
+  var map = map_of([([5000], 0x01)]), bits = Bits.of([3, 5000])
+  bits.remove(5000)
+  expect map.retire(bits).removed == []
+  _ = map.insert(bits, [0x02])
+  expect map.retire(Bits.of([5000])).removed == [0]
+}
