@@ -1,7 +1,7 @@
 // Compares the map with a model that does no elimination: it lists every combination of its
 // entries. After each step, every possible key is looked up.
 import random
-import xormap { Answer, Bits, Id, KnownBit, XorMap }
+import xormap { Answer, Bits, Id, KnownBit, Replacement, Retirement, XorMap }
 
 // The model's keys are masks of five bits, which stand for these bits in different words.
 const positions: List<Size> = [0, 1, 63, 64, 200]
@@ -20,6 +20,7 @@ type Step =
   | remove_present(u8)
   // The id may be present, removed or never given out.
   | remove_id(u8)
+  | retire(Mask)
 
 type Pair { map: XorMap = XorMap.new(2), facts: List<Fact> = [], stored: Int = 0 }
 
@@ -87,9 +88,7 @@ fn Pair.insert(edit self, mask: Int, value: u16) {
     return
   }
 
-  id = Id(@stored)
-  @stored += 1
-  @facts.push(Fact { id, mask, value, is_independent: not before.has(mask) })
+  id = @add_fact(mask, value)
   if before.has(mask) {
     expect insertion == :redundant(id)
   } else {
@@ -97,17 +96,75 @@ fn Pair.insert(edit self, mask: Int, value: u16) {
   }
 }
 
+fn Pair.add_fact(edit self, mask: Int, value: u16) -> Id {
+  id = Id(@stored)
+  @stored += 1
+  @facts.push(Fact { id, mask, value, is_independent: not closure(@facts).has(mask) })
+  id
+}
+
 fn Pair.remove(edit self, id: Id) {
   removed = @map.remove(id).map(entry => (entry.key.list(), entry.value))
   fact = @facts.first_where(each => each.id == id)
   expect removed == fact.map(each => (bits_of(each.mask).list(), each.value.le_bytes().list()))
   expect @map.entry(id) is none
+  @remove_fact(id)
+}
+
+fn Pair.remove_fact(edit self, id: Id) {
   @facts.retain(each => each.id != id)
 
   // The newest fact that no longer follows from the independent ones stands in.
   kept = closure(independent(@facts))
   if @facts.find_last_where(each => not kept.has(each.mask)) is some(heir) {
     @facts[heir].is_independent = true
+  }
+}
+
+// What the facts with these ids combine to.
+data Mix { ids: List<Id>, mask: Int, value: u16 }
+
+fn Mix.plus(self, fact: Fact) -> Mix {
+  Mix { ids: @ids + [fact.id], mask: @mask ^ fact.mask, value: @value ^ fact.value }
+}
+
+fn Pair.retire(edit self, retired: Int) {
+  bits = bits_of(retired)
+  before = @facts
+  known = gained_bits(Map(), closure(before)).filter(each => bits.has(each.bit))
+  leaving = before.filter(fact => (fact.mask & retired) != 0)
+  for fact in leaving { @remove_fact(fact.id) }
+
+  var canceller_mixes: List<Mix> = [Mix { ids: [], mask: 0, value: 0 }]
+  var replacements = List<Replacement>()
+  for fact in leaving {
+    mixes = canceller_mixes.map(mix => mix.plus(fact))
+    match mixes.filter(mix => (mix.mask & retired) == 0) {
+      [] => canceller_mixes.extend(mixes)
+      [mix] => if mix.mask != 0 {
+        replacements.push(Replacement { id: @add_fact(mix.mask, mix.value), sources: mix.ids })
+      }
+      else => panic("several combinations of cancellers have the same retired bits")
+    }
+  }
+
+  expect @map.retire(bits)
+    == Retirement { known, removed: leaving.map(fact => fact.id), replacements }
+  expect @map.size() <= before.size
+  expect_nothing_else_lost(@map, before, retired)
+}
+
+// Compares a map with the facts that it had before retiring, without looking at how replacements
+// are made. They have to go on agreeing as the entries that stayed are removed from both.
+fn expect_nothing_else_lost(take map: XorMap, take facts: List<Fact>, retired: Int) {
+  loop {
+    values = closure(facts).filter((mask, _) => (mask & retired) == 0)
+    for mask in 0..key_count {
+      expect map.get(bits_of(mask))?.value == values.get(mask).map(value => value.le_bytes().list())
+    }
+
+    at = facts.find_where(fact => (fact.mask & retired) == 0) else return
+    expect map.remove(facts.remove(at).id) is not none
   }
 }
 
@@ -134,6 +191,7 @@ fn Pair.run(edit self, step: Step) {
     :agree(mask, value) => @insert(mask, closure(@facts).get(mask) else value)
     :remove_present(pick) => if not @facts.is_empty() { @remove(@facts[pick % @facts.size].id) }
     :remove_id(number) => @remove(Id(number))
+    :retire(mask) => @retire(mask)
   }
 
   @expect_agreement()
@@ -156,6 +214,21 @@ test "it still agrees after a long turnover" {
       mask = rng.below(key_count)
       value = u16.wrap(rng.next())
       pair.run(if rng.chance(0.2) { :insert(mask, value) } else { :agree(mask, value) })
+    }
+  }
+}
+
+// Mostly one bit is retired at a time, so that replacements last long enough to be replaced too.
+test "it still agrees after many retirements" {
+  retiring_chance = each(0.05, 0.15, 0.3)
+  var pair = Pair {}, rng = random.new(each(1, 2))
+  for _ in 0..400 {
+    if rng.chance(retiring_chance) {
+      pair.run(:retire(if rng.chance(0.7) { 1 << rng.below(5) } else { rng.below(key_count) }))
+    } else if rng.chance(0.2) {
+      pair.run(:remove_present(u8.wrap(rng.next())))
+    } else {
+      pair.run(:agree(rng.below(key_count), u16.wrap(rng.next())))
     }
   }
 }

@@ -2,7 +2,7 @@
 // and where both a key and a set of slots take several words. The model keeps nothing but its
 // entries, and eliminates them afresh after each step.
 import random
-import xormap { Answer, Bits, Id, KnownBit, XorMap }
+import xormap { Answer, Bits, Id, KnownBit, Replacement, Retirement, XorMap }
 
 const width = 160
 
@@ -20,6 +20,8 @@ fn only(bit: Size) -> Mask {
 fn has(mask: Mask, bit: Size) -> Bool { ((mask[bit / 64] >> (bit % 64)) & 1) == 1 }
 
 fn xor(a: Mask, b: Mask) -> Mask { [a[0] ^ b[0], a[1] ^ b[1], a[2] ^ b[2]] }
+
+fn common(a: Mask, b: Mask) -> Mask { [a[0] & b[0], a[1] & b[1], a[2] & b[2]] }
 
 // A fact is independent if it was new when it was inserted, or has since stood in for another.
 data Fact { id: Id, key: Mask, value: u64, is_independent: Bool }
@@ -93,21 +95,32 @@ fn Pair.insert(edit self, key: Mask, value: u64) {
     return
   }
 
-  id = Id(@stored)
-  @stored += 1
-  @facts.push(Fact { id, key, value, is_independent: implied is none })
   if implied is none {
     before = @solver.known_bits().map(each => each.bit)
-    @solver = Solver.of(@facts)
+    id = @add_fact(key, value)
     expect insertion == :new(id, @solver.known_bits().filter(each => not before.has(each.bit)))
   } else {
-    expect insertion == :redundant(id)
+    expect insertion == :redundant(@add_fact(key, value))
   }
 }
 
+fn Pair.add_fact(edit self, key: Mask, value: u64) -> Id {
+  id = Id(@stored)
+  @stored += 1
+  is_independent = @solver.get(key) is none
+  @facts.push(Fact { id, key, value, is_independent })
+  if is_independent { @solver = Solver.of(@facts) }
+  id
+}
+
 fn Pair.remove(edit self, at: Size) {
-  fact = @facts.remove(at)
+  fact = @facts[at]
   expect @map.remove(fact.id) is some(entry) and entry.value == fact.value.le_bytes()
+  @remove_fact(fact.id)
+}
+
+fn Pair.remove_fact(edit self, id: Id) {
+  @facts.retain(each => each.id != id)
 
   // The newest fact that no longer follows from the independent ones stands in.
   @solver = Solver.of(@facts)
@@ -115,6 +128,37 @@ fn Pair.remove(edit self, at: Size) {
     @facts[heir].is_independent = true
     @solver = Solver.of(@facts)
   }
+}
+
+fn Pair.retire(edit self, retired: Mask) {
+  known = @solver.known_bits().filter(each => has(retired, each.bit))
+  leaving = @facts.filter(fact => common(fact.key, retired) != nothing)
+  for fact in leaving { @remove_fact(fact.id) }
+
+  // These have just their retired bits.
+  var cancellers = List<Fact>()
+  var replacements = List<Replacement>()
+  for fact in leaving {
+    part = common(fact.key, retired)
+    older = Solver.of(cancellers).get(part) else {
+      cancellers.push(Fact { ..fact, key: part, is_independent: true })
+      continue
+    }
+
+    sources = older.sources + [fact.id]
+    var key = nothing, value = u64(0)
+    for source in leaving.filter(each => sources.has(each.id)) {
+      key = xor(key, source.key)
+      value ^= source.value
+    }
+
+    if key != nothing {
+      replacements.push(Replacement { id: @add_fact(key, value), sources })
+    }
+  }
+
+  expect @map.retire(Bits.of_words(retired))
+    == Retirement { known, removed: leaving.map(fact => fact.id), replacements }
 }
 
 fn Pair.expect_agreement(self, keys: [Mask]) {
@@ -143,6 +187,10 @@ fn Pair.implied_entry(self, edit rng: random.Rng) -> (Mask, u64) {
   (key, value)
 }
 
+fn Pair.next_entry(self, edit rng: random.Rng, bits: Size) -> (Mask, u64) {
+  if rng.chance(0.3) { @implied_entry(edit rng) } else { any_entry(edit rng, bits) }
+}
+
 // Sparse keys make bits known one at a time, and dense ones make answers cite most of the entries.
 test "the map agrees with plain elimination as it fills, empties and fills again" {
   set_time_limit(120s)
@@ -154,12 +202,7 @@ test "the map agrees with plain elimination as it fills, empties and fills again
       if not pair.facts.is_empty() and rng.chance(removal_chance) {
         pair.remove(rng.below(pair.facts.size))
       } else {
-        (key, value) = if rng.chance(0.3) {
-          pair.implied_entry(edit rng)
-        } else {
-          any_entry(edit rng, bits)
-        }
-
+        (key, value) = pair.next_entry(edit rng, bits)
         pair.insert(key, value)
       }
 
@@ -167,5 +210,24 @@ test "the map agrees with plain elimination as it fills, empties and fills again
     }
 
     pair.expect_agreement(pair.facts.map(fact => fact.key))
+  }
+}
+
+// The larger retirements have more cancellers than fit in a word.
+test "it agrees when a few bits or many are retired from a map that's nearly full" {
+  set_time_limit(120s)
+  bits = each(2, 4, width)
+  var pair = Pair {}, rng = random.new(each(1, 2))
+  for retired_count in [1, 100, 3, 30, 400] {
+    while pair.map.rank() < width - 10 {
+      (key, value) = pair.next_entry(edit rng, bits)
+      pair.insert(key, value)
+    }
+
+    var retired = nothing
+    for _ in 0..retired_count { retired = xor(retired, only(rng.below(width))) }
+    old_keys = pair.facts.map(fact => fact.key)
+    pair.retire(retired)
+    pair.expect_agreement(old_keys + pair.facts.map(fact => fact.key))
   }
 }
