@@ -120,6 +120,29 @@ fn sliding_window(insertions: Size, window: Size) {
   for bit in 0..64 { _ = checked_answer(map, Bits.of([bit])) }
 }
 
+// Every entry leaves, since each has some of the retired packets.
+fn dense_retiring(count: Size, packet_size: Size) {
+  var rng = random.new(3), map = XorMap.new(packet_size)
+  packets = List.filled_by(count, _ => rng.bytes(packet_size))
+  for _ in 0..count + 64 {
+    key = random_key(edit rng, count)
+    _ = map.insert(key, mix(packets, key))
+  }
+
+  before = copy map
+  timed("retire half of {count} packets of {packet_size} bytes", () => {
+    retirement = map.retire(Bits.new().complement(count / 2))
+    check(retirement.known.map(each => each.value) == packets[..count / 2], "they're reported")
+    check(retirement.replacements.size == count / 2 + 64, "each retired bit costs one entry")
+    for each in retirement.replacements.last_items(64) {
+      entry = map.entry(each.id) else panic("expected that each replacement is in the map")
+      check_sources(before, entry.key, Answer { value: entry.value, sources: each.sources })
+    }
+  })
+
+  check(map.known_bits().map(each => each.value) == packets[count / 2..], "the others are known")
+}
+
 fn timed<E>(what: Str, work: fn() fails E) fails E {
   start = Clock.monotonic()
   work()
@@ -129,6 +152,7 @@ fn timed<E>(what: Str, work: fn() fails E) fails E {
 fn main() {
   dense_decoding(1024, 1400)
   dense_decoding(4096, 16)
+  dense_retiring(4096, 16)
   long_chain(4096)
   sliding_window(300_000, 100_000)
 }

@@ -3,7 +3,7 @@
 import random
 import runtime
 import tasks
-import xormap { Bits, Id, XorMap }
+import xormap { Bits, Id, Insertion, KnownBit, Replacement, WrongValueSize, XorMap }
 
 fn steps_so_far() -> Int {
   runtime.read(:test_steps) else panic("a test counts its steps")
@@ -141,5 +141,114 @@ test "the map's memory follows the keys that it has now, whatever it had before"
       present_bytes = map.ids().sum(id => key_bytes[Int(id)])
       expect start - memory_left() <= small_map_bytes + 5 * present_bytes
     }
+  })
+}
+
+// The first eight keys have both bit 64 and the far bit, so retiring either one cancels both.
+test "a far bit costs nothing once it's retired, or has canceled out of the replacements" {
+  retired = each(far_bit, 64)
+  tasks.isolated(limits: counted, () => {
+    start = memory_left()
+    var rng = random.new(1), map = XorMap.new(0)
+    for number in 0..32 {
+      var key = near_key(edit rng)
+      if number < 8 { key.add_all(Bits.of([64, far_bit])) }
+      _ = map.insert(key, [])
+    }
+
+    expect map.retire(Bits.of([retired])).replacements.size == 7
+    expect start - memory_left() <= small_map_bytes
+    expect map.rank() == 31
+  })
+}
+
+// Returns the work that it takes to retire one bit of 64, with this many entries in the map.
+fn work_to_retire(entry_count: Size) -> Int {
+  var rng = random.new(1), map = XorMap.new(0)
+  for _ in 0..entry_count { _ = map.insert(near_key(edit rng), []) }
+  start = steps_so_far()
+  _ = map.retire(Bits.of([0]))
+  steps_so_far() - start
+}
+
+test "the work of retiring grows no faster than the number of redundant entries" {
+  expect work_to_retire(16_000) <= 20 * work_to_retire(1000)
+}
+
+// Gives a map each packet of a stream in turn. The last `lap` packets must take no more work than
+// the first did, give or take the start of the stream, and leave it using no more memory.
+fn expect_level_stream(
+  packet_count: Size,
+  lap: Size,
+  receive: fn(edit XorMap, Size) fails WrongValueSize,
+) {
+  tasks.isolated(limits: counted, () => {
+    var map = XorMap.new(1)
+    first_start = steps_so_far()
+    for n in 0..lap { receive(edit map, n) }
+    first_work = steps_so_far() - first_start
+    first_memory_left = memory_left()
+
+    for n in lap..packet_count - lap { receive(edit map, n) }
+    last_start = steps_so_far()
+    for n in packet_count - lap..packet_count { receive(edit map, n) }
+    expect steps_so_far() - last_start <= first_work + first_work / 100
+    expect memory_left() >= first_memory_left
+    expect map.rank() == position_count
+  })
+}
+
+const position_count = 8
+
+fn packet(n: Size) -> KnownBit { KnownBit { bit: n % position_count, value: [u8(n % 251)] } }
+
+// Inserts the exclusive-or of these packets.
+fn send(edit map: XorMap, numbers: [Size]) -> Insertion {
+  var value = u8(0)
+  for n in numbers { value ^= packet(n).value[0] }
+  map.insert(Bits.of(numbers.map(n => packet(n).bit)), [value])
+}
+
+test "a million packets on eight positions take level memory and work" {
+  set_time_limit(120s)
+  expect_level_stream(1_000_000, 10_000, (map, n) => {
+    if n >= position_count {
+      expect map.retire(Bits.of([packet(n).bit])).known == [packet(n - position_count)]
+    }
+
+    insertion = if n == 0 { send(edit map, [0]) } else { send(edit map, [n - 1, n]) }
+    expect insertion is :new(_, known) and known == [packet(n)]
+    expect map.size() <= position_count
+  })
+}
+
+// Retires a packet's position, and then sends it mixed with the one before, and that one again.
+fn send_with_repeat(edit map: XorMap, n: Size) -> List<Replacement> {
+  retirement = map.retire(Bits.of([packet(n).bit]))
+  if n > 0 {
+    _ = send(edit map, [n - 1, n])
+    _ = send(edit map, [n - 1])
+  }
+
+  retirement.replacements
+}
+
+// The rule for replacements leaves no choice here. See the open question in NOTES.md.
+test "a repeated packet is replaced for ever if its canceller always has a newer one" {
+  var map = XorMap.new(1)
+  for n in 0..200 {
+    _ = send_with_repeat(edit map, n)
+    expect map.size() == n + min(n, position_count - 1)
+  }
+}
+
+test "that stream is level too if the caller removes the redundant replacements" {
+  expect_level_stream(20_000, 2000, (map, n) => {
+    for each in send_with_repeat(edit map, n) {
+      entry = map.entry(each.id) else panic("a replacement is in the map")
+      if map.get(entry.key)?.sources != [each.id] { _ = map.remove(each.id) }
+    }
+
+    expect n == 0 or map.known_bits().has(packet(n))
   })
 }
