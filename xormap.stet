@@ -11,7 +11,6 @@ must only panic explicitly
 part proofs/entries, proofs/complete, proofs/basis
 
 import bitset { BitSet }
-import ./cancellers { Cancellers }
 import ./echelon { Echelon, Row, are_distinct }
 import ./proofs/sums { Held, are_occupied, members, sum }
 
@@ -367,16 +366,28 @@ fn XorMap.ids_having(self, bits: Bits) -> List<Id> {
 data Mix { entry: Entry, sources: List<Id> }
 
 fn XorMap.mixes_without(self, bits: Bits, leaving: [Id]) -> List<Mix> {
-  var older = Cancellers.new(), mixes = List<Mix>()
-  for id in leaving {
-    var sources = older.find_or_add(id, @entries[id].key, bits) else continue
-    sources.push(id)
+  var parts = XorMap.new(0), mixes = List<Mix>()
+  for at in 0..leaving.size {
+    sources = @next_recipe(edit parts, bits, leaving, at) else continue
     key = @combine_keys(sources)
     if key.first_from(0) is none { continue }
     mixes.push(Mix { entry: Entry { key, value: @combine_values(sources) }, sources })
   }
 
   mixes
+}
+
+// Returns the cancellers that have this leaving entry's retired bits, followed by the entry, or
+// none if it's a canceller itself. Entry n of `parts` is just the retired bits of `leaving[n]`, so
+// that map's independent entries are the cancellers, and its answers cite only those.
+fn XorMap.next_recipe(self, edit parts: XorMap, bits: Bits, leaving: [Id], at: Size) -> List<Id>? {
+  var part = copy @entries[leaving[at]].key
+  part.retain_all(bits)
+  older = parts.get(part)
+  _ = parts.add_quietly(Entry { key: part, value: [] })
+  var sources = (try older).sources.map(number => leaving[Int(number)])
+  sources.push(leaving[at])
+  sources
 }
 
 fn XorMap.add_mixes(edit self, take mixes: List<Mix>) -> List<Replacement> {
