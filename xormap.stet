@@ -8,7 +8,7 @@ pub module
 
 must only panic explicitly
 
-part proofs/entries, proofs/complete, proofs/basis
+part proofs/entries, proofs/complete, proofs/basis, proofs/retiring
 
 import bitset { BitSet }
 import ./echelon { Echelon, Row, are_distinct }
@@ -229,6 +229,7 @@ fn XorMap.add_to_basis(
   proved require every bit, _ in @echelon.rows { not rest.bits.has(bit) }
   proved require echelon.is_near_top(pivot, rest.bits)
   claim @has_gained(old self, result.0, old entry.key, old entry.value)
+  claim @entries.size == old @entries.size + 1
   claim every bit: Size {
     result.1.has(bit) == (@knows_bit(bit) and not (old self).knows_bit(bit))
   }
@@ -252,6 +253,7 @@ fn XorMap.add_to_basis(
 fn XorMap.add_spare(edit self, take entry: Entry, take slots: BitSet) -> Id {
   proved require entry.value.size == @value_size and is_sum_of(entry, slots, @echelon.held)
   claim @has_gained(old self, result, old entry.key, old entry.value)
+  claim @entries.size == old @entries.size + 1
 
   id = next_id(edit @stored_count)
   @spares[id] = slots
@@ -280,6 +282,7 @@ pub fn XorMap.remove(edit self, id: Id) -> Entry? {
   claim identical(result, (old @entries).get(id)) and @entry(id) is none
   claim @keeps_all_but(old self, id) and @stored_count == old @stored_count
   claim if result is none { identical(self, old self) }
+  claim if result is not none { @entries.size == old @entries.size - 1 }
 
   // The other independent entries stay so, and only the heir joins them, if there is one.
   claim every other: Id {
@@ -350,24 +353,57 @@ fn newest_spare_using(spares: Map<Id, BitSet>, slot: Size) -> Id? {
 // Forgets these bits and nothing else, so that their positions can be used again. The entries that
 // have any of them are replaced by combinations of those entries that have none.
 pub fn XorMap.retire(edit self, bits: Bits) -> Retirement {
+  claim never panics except [ids_have_run_out]
+  claim terminates
+  claim every bit: Size {
+    lists_bit(result.known, bit) == (bits.has(bit) and (old self).knows_bit(bit))
+  }
+
+  claim (old self).are_right(result.known)
+  claim (old self).are_leaving(bits, result.removed)
+  claim (old self).are_all_recipes(
+    bits,
+    result.removed,
+    result.replacements.map(each => each.sources),
+  )
+  claim @has_replaced(old self, result.removed, result.replacements)
+  claim @entries.size <= old @entries.size
+  claim if result.removed.size == 0 { identical(self, old self) and result.replacements.size == 0 }
+
   known = @known(@echelon.solved_bits().filter(bit => bits.has(bit)))
   removed = @ids_having(bits)
   mixes = @mixes_without(bits, removed)
-  for id in removed { _ = @remove(id) }
-  Retirement { known, removed, replacements: @add_mixes(mixes) }
+  @remove_all(removed)
+  replacements = @add_mixes(mixes, proof_only(old self), proof_only(removed))
+  Retirement { known, removed, replacements }
 }
 
 // Returns the entries that have any of these bits, oldest first.
 fn XorMap.ids_having(self, bits: Bits) -> List<Id> {
-  @entries.filter_map((id, entry) => if entry.key.has_any(bits) { id } else { none }).sorted()
+  claim @are_leaving(bits, result)
+
+  ids = @entries.filter_map((id, entry) => if entry.key.has_any(bits) { id } else { none })
+  prove every id: Id { ids.has(id) == @leaves(bits, id) }
+  proof distinct_ids_ascend(ids)
+  ids.sorted()
 }
 
 // A replacement that hasn't been stored yet.
 data Mix { entry: Entry, sources: List<Id> }
 
 fn XorMap.mixes_without(self, bits: Bits, leaving: [Id]) -> List<Mix> {
+  proved require @are_leaving(bits, leaving)
+  claim @are_all_recipes(bits, leaving, result.map(mix => mix.sources))
+  claim every mix in result { @combines_to(mix.sources, mix.entry.key, mix.entry.value) }
+  claim result.size <= leaving.size
+
   var parts = XorMap.new(0), mixes = List<Mix>()
   for at in 0..leaving.size {
+    invariant parts.has_parts(self, bits, leaving[..at])
+    invariant @are_all_recipes(bits, leaving[..at], mixes.map(mix => mix.sources))
+    invariant every mix in mixes { @combines_to(mix.sources, mix.entry.key, mix.entry.value) }
+    invariant mixes.size <= at
+
     sources = @next_recipe(edit parts, bits, leaving, at) else continue
     key = @combine_keys(sources)
     if key.first_from(0) is none { continue }
@@ -381,18 +417,79 @@ fn XorMap.mixes_without(self, bits: Bits, leaving: [Id]) -> List<Mix> {
 // none if it's a canceller itself. Entry n of `parts` is just the retired bits of `leaving[n]`, so
 // that map's independent entries are the cancellers, and its answers cite only those.
 fn XorMap.next_recipe(self, edit parts: XorMap, bits: Bits, leaving: [Id], at: Size) -> List<Id>? {
+  proved require @are_leaving(bits, leaving) and at < leaving.size
+  proved require parts.has_parts(self, bits, leaving[..at])
+  claim never panics except [ids_have_run_out]
+  claim terminates
+  claim parts.has_parts(self, bits, leaving[..at + 1])
+  claim match result {
+    none => @is_canceller(bits, leaving[at])
+    some(recipe) => @is_recipe(bits, recipe) and recipe.last() == leaving[at]
+  }
+
+  prove @leaves(bits, leaving[at])
   var part = copy @entries[leaving[at]].key
   part.retain_all(bits)
   older = parts.get(part)
+  proof if older is some(answer) {
+    answer_gives_recipe(self, parts, bits, leaving, at, part, answer.sources)
+  } else {
+    no_answer_makes_canceller(self, parts, bits, leaving, at, part)
+  }
+
   _ = parts.add_quietly(Entry { key: part, value: [] })
-  var sources = (try older).sources.map(number => leaving[Int(number)])
+  numbers = (try older).sources
+  prove every number in numbers { 0 <= Int(number) < at }
+  var sources = numbers.map(number => leaving[Int(number)])
   sources.push(leaving[at])
   sources
 }
 
-fn XorMap.add_mixes(edit self, take mixes: List<Mix>) -> List<Replacement> {
+internal fn XorMap.remove_all(edit self, ids: [Id]) {
+  claim @has_replaced(old self, ids, [])
+  claim if is_ascending(ids) and (every id in ids { (old @entries).has(id) }) {
+    @entries.size == old @entries.size - ids.size
+  }
+
+  claim if ids.size == 0 { identical(self, old self) }
+
+  for at, id in ids {
+    invariant @has_replaced(old self, ids[..at], [])
+    invariant if is_ascending(ids) and (every each in ids { (old @entries).has(each) }) {
+      @entries.size == old @entries.size - at
+    }
+
+    invariant if at == 0 { identical(self, old self) }
+
+    _ = @remove(id)
+  }
+}
+
+fn XorMap.add_mixes(
+  edit self,
+  take mixes: List<Mix>,
+  before: ProofOnly<XorMap>,
+  removed: ProofOnly<List<Id>>,
+) -> List<Replacement> {
+  proved require @has_replaced(before, removed, [])
+  proved require every mix in mixes {
+    before.combines_to(mix.sources, mix.entry.key, mix.entry.value)
+  }
+
+  claim @has_replaced(before, removed, result)
+  claim result.map(each => each.sources) == (old mixes).map(mix => mix.sources)
+  claim @entries.size == old @entries.size + result.size
+  claim if result.size == 0 { identical(self, old self) }
+
   var replacements = List<Replacement>()
-  for mix in take mixes {
+  for at, mix in take mixes {
+    invariant @has_replaced(before, removed, replacements)
+    invariant replacements.size == at
+      and every n, each in replacements { each.sources == (old mixes)[n].sources }
+    invariant @entries.size == old @entries.size + at
+    invariant if at == 0 { identical(self, old self) }
+
+    proof mix_agrees(self, before, removed, replacements, mix)
     replacements.push(Replacement { id: @add_quietly(mix.entry), sources: mix.sources })
   }
 
@@ -402,7 +499,16 @@ fn XorMap.add_mixes(edit self, take mixes: List<Mix>) -> List<Replacement> {
 // Stores an entry that can't be contradictory. `insert` would also look up each bit that this makes
 // known again, which in a stream can be the whole window for every packet.
 fn XorMap.add_quietly(edit self, take entry: Entry) -> Id {
+  proved require @agrees_with(entry)
+  claim @has_gained(old self, result, old entry.key, old entry.value)
+  claim @entries.size == old @entries.size + 1
+  claim every id: Id {
+    @is_independent(id)
+      == ((old self).is_independent(id) or (id == result and (old self).get(old entry.key) is none))
+  }
+
   rest = @echelon.reduce(entry.key)
+  proof agreeing_entry_is_sum(self, entry, rest)
   pivot = @echelon.choose_pivot(rest) else return @add_spare(entry, rest.slots)
   @add_to_basis(entry, rest, pivot).0
 }
@@ -452,8 +558,15 @@ fn XorMap.bit_value(self, bit: Size) -> List<u8> {
 }
 
 fn XorMap.combine_keys(self, ids: [Id]) -> Bits {
+  proved require every id in ids { @entries.has(id) }
+  claim @gives_key(ids, result)
+
   var key = Bits.new()
-  for id in ids { key.toggle_all(@entries[id].key) }
+  for done, id in ids {
+    invariant @gives_key(ids[..done], key)
+
+    key.toggle_all(@entries[id].key)
+  }
 
   // A new set keeps no room for the far bits that have canceled.
   Bits.of(key.list())
@@ -593,4 +706,90 @@ pub spec fn XorMap.gives_bit(self, ids: [Id], bit: Size, value: [u8]) -> Bool {
     and (every each: Int { combined_bit(@entries, ids, :key_bit(each)) == (each == bit) })
     and value.size == @value_size
     and values_combine_to(@entries, ids, value)
+}
+
+// The entry is in the map, and its key has one of these bits.
+pub spec fn XorMap.leaves(self, bits: Bits, id: Id) -> Bool {
+  @entries.get(id) is some(entry) and any bit: Int { bits.has(bit) and entry.key.has(bit) }
+}
+
+pub spec fn XorMap.are_leaving(self, bits: Bits, ids: [Id]) -> Bool {
+  is_ascending(ids) and every id: Id { ids.has(id) == @leaves(bits, id) }
+}
+
+// The exclusive-or of these entries has none of these bits.
+pub spec fn XorMap.cancels(self, bits: Bits, ids: [Id]) -> Bool {
+  every bit: Int {
+    not (bits.has(bit) and combined_bit(@entries, ids, :key_bit(bit)))
+  }
+}
+
+// The entry leaves, and no combination of older ones that leave has the same retired bits.
+pub spec fn XorMap.is_canceller(self, bits: Bits, id: Id) -> Bool {
+  opaque
+  @leaves(bits, id) and every older: [Id] {
+    if every each in older { each < id and @leaves(bits, each) } {
+      not @cancels(bits, older + [id])
+    }
+  }
+}
+
+// The last of these is a leaving entry, and the rest are older cancellers that have its retired
+// bits.
+pub spec fn XorMap.is_recipe(self, bits: Bits, ids: [Id]) -> Bool {
+  ids.size > 0
+    and is_ascending(ids)
+    and (every id in ids { @leaves(bits, id) })
+    and (every at in 0..ids.size - 1 { @is_canceller(bits, ids[at]) })
+    and @cancels(bits, ids)
+}
+
+pub spec fn XorMap.gives_no_bits(self, ids: [Id]) -> Bool {
+  every bit: Int { not combined_bit(@entries, ids, :key_bit(bit)) }
+}
+
+// The entry's replacement would have no bits.
+pub spec fn XorMap.is_dropped(self, bits: Bits, id: Id) -> Bool {
+  any ids: [Id] {
+    @is_recipe(bits, ids) and ids.last() == id and @gives_no_bits(ids)
+  }
+}
+
+// There's a recipe for each of these entries that isn't a canceller or dropped, in the same order.
+pub spec fn XorMap.are_all_recipes(self, bits: Bits, leaving: [Id], recipes: [List<Id>]) -> Bool {
+  (every ids in recipes {
+    @is_recipe(bits, ids) and not @gives_no_bits(ids) and leaving.has(newest(ids))
+  })
+    and (every at in 1..recipes.size { newest(recipes[at - 1]) < newest(recipes[at]) })
+    and every id in leaving {
+      @is_canceller(bits, id) or @is_dropped(bits, id) or any ids in recipes { newest(ids) == id }
+    }
+}
+
+pub spec fn newest(recipe: [Id]) -> Id { recipe.last() else Id(-1) }
+
+// The map has lost just the removed entries, and gained just the replacements, under the next ids.
+// Each of those is the exclusive-or of its sources.
+pub spec fn XorMap.has_replaced(
+  self,
+  before: XorMap,
+  removed: [Id],
+  replacements: [Replacement],
+) -> Bool {
+  @value_size == before.value_size
+    and @stored_count == before.stored_count + replacements.size
+    and (every id: Id {
+      if Int(id) < before.stored_count {
+        if removed.has(id) {
+          not @entries.has(id)
+        } else {
+          identical(@entries.get(id), before.entries.get(id))
+        }
+      }
+    })
+    and every at, each in replacements {
+      Int(each.id) == before.stored_count + at
+        and @entries.get(each.id) is some(entry)
+        and before.combines_to(each.sources, entry.key, entry.value)
+    }
 }

@@ -1,0 +1,210 @@
+// Shows that retiring finds the cancellers, and that no replacement is contradictory.
+part of xormap
+
+// Entry n has just the retired bits of `leaving[n]`, and is only independent if that's a canceller.
+spec fn XorMap.has_parts(self, whole: XorMap, bits: Bits, leaving: [Id]) -> Bool {
+  @value_size == 0
+    and @stored_count == leaving.size
+    and (every number: Id { @entries.has(number) == (0 <= Int(number) < leaving.size) })
+    and every number, part in @entries {
+      whole.entries.get(leaving[Int(number)]) is some(entry)
+        and is_part(part.key, entry.key, bits)
+        and (whole.is_canceller(bits, leaving[Int(number)]) or not @is_independent(number))
+    }
+}
+
+spec fn is_part(part: Bits, key: Bits, bits: Bits) -> Bool {
+  every bit: Int { part.has(bit) == (key.has(bit) and bits.has(bit)) }
+}
+
+proof fn parts_combine(
+  whole: XorMap,
+  parts: XorMap,
+  bits: Bits,
+  leaving: [Id],
+  numbers: [Id],
+  ids: [Id],
+) {
+  require parts.has_parts(whole, bits, leaving), numbers.size == ids.size
+  require every at, number in numbers { leaving.get(Int(number)) == ids[at] }
+  decreases ids.size
+  claim every bit: Int {
+    combined_bit(parts.entries, numbers, :key_bit(bit))
+      == (bits.has(bit) and combined_bit(whole.entries, ids, :key_bit(bit)))
+  }
+
+  if ids.size > 0 {
+    parts_combine(whole, parts, bits, leaving, numbers[..ids.size - 1], ids[..ids.size - 1])
+  }
+}
+
+proof fn joined_ids_combine(entries: Map<Id, Entry>, a: [Id], b: [Id]) {
+  claim every place: Place {
+    combined_bit(entries, a + b, place)
+      == (combined_bit(entries, a, place) != combined_bit(entries, b, place))
+  }
+}
+
+proof fn all_ascend(ids: [Id]) {
+  require is_ascending(ids)
+  claim every i in 0..ids.size {
+    every j in 0..i { ids[j] < ids[i] }
+  }
+}
+
+proof fn answer_gives_recipe(
+  whole: XorMap,
+  parts: XorMap,
+  bits: Bits,
+  leaving: [Id],
+  at: Size,
+  part: Bits,
+  numbers: [Id],
+) {
+  require whole.are_leaving(bits, leaving), at < leaving.size
+  require parts.has_parts(whole, bits, leaving[..at])
+  require is_part(part, whole.entries[leaving[at]].key, bits)
+  require parts.gives_key(numbers, part), is_ascending(numbers), parts.are_independent(numbers)
+
+  spec older = numbers.map(number => leaving[Int(number)])
+  claim whole.is_recipe(bits, older + [leaving[at]])
+
+  all_ascend(leaving)
+  parts_combine(whole, parts, bits, leaving[..at], numbers, older)
+  joined_ids_combine(whole.entries, older, [leaving[at]])
+}
+
+proof fn no_answer_makes_canceller(
+  whole: XorMap,
+  parts: XorMap,
+  bits: Bits,
+  leaving: [Id],
+  at: Size,
+  part: Bits,
+) {
+  require whole.are_leaving(bits, leaving), at < leaving.size
+  require parts.has_parts(whole, bits, leaving[..at])
+  require is_part(part, whole.entries[leaving[at]].key, bits)
+  require every numbers: [Id] { not parts.gives_key(numbers, part) }
+  claim whole.is_canceller(bits, leaving[at])
+
+  all_ascend(leaving)
+  prove every older: [Id] {
+    if every each in older { each < leaving[at] and whole.leaves(bits, each) } {
+      not whole.cancels(bits, older + [leaving[at]])
+    }
+  } by {
+    prove every each in older { leaving[..at].has(each) }
+    numbers = older.map(id => Id(leaving[..at].find(id) else 0))
+    parts_combine(whole, parts, bits, leaving[..at], numbers, older)
+    joined_ids_combine(whole.entries, older, [leaving[at]])
+    prove not parts.gives_key(numbers, part)
+  }
+}
+
+// These ids, with each replacement's sources in its place.
+spec fn XorMap.traced(self, replacements: [Replacement], ids: [Id]) -> [Id] {
+  last = ids.last() else return []
+  @traced(replacements, ids[..ids.size - 1]) + @origins(replacements, last)
+}
+
+spec fn XorMap.origins(self, replacements: [Replacement], id: Id) -> [Id] {
+  at = Int(id) - @stored_count
+  if 0 <= at < replacements.size { replacements[at].sources } else { [id] }
+}
+
+proof fn tracing_keeps_combination(
+  map: XorMap,
+  before: XorMap,
+  removed: [Id],
+  replacements: [Replacement],
+  ids: [Id],
+) {
+  spec traced = before.traced(replacements, ids)
+
+  require map.has_replaced(before, removed, replacements), every id in ids { map.entries.has(id) }
+  decreases ids.size
+
+  claim every id in traced { before.entries.has(id) }
+  claim every place: Place {
+    combined_bit(before.entries, traced, place) == combined_bit(map.entries, ids, place)
+  }
+
+  if ids.last() is some(last) {
+    earlier = ids[..ids.size - 1]
+    origins = before.origins(replacements, last)
+    tracing_keeps_combination(map, before, removed, replacements, earlier)
+    prove before.combines_to(origins, map.entries[last].key, map.entries[last].value)
+    joined_ids_combine(before.entries, before.traced(replacements, earlier), origins)
+  }
+}
+
+// Any entries that give this one's key also give its value.
+spec fn XorMap.agrees_with(self, entry: Entry) -> Bool {
+  entry.value.size == @value_size and every ids: [Id] {
+    if @gives_key(ids, entry.key) { @combines_to(ids, entry.key, entry.value) }
+  }
+}
+
+// The mix and the map's entries all follow from the earlier map, which had one value for each key.
+proof fn mix_agrees(
+  map: XorMap,
+  before: XorMap,
+  removed: [Id],
+  replacements: [Replacement],
+  mix: Mix,
+) {
+  spec entry = mix.entry
+
+  require map.has_replaced(before, removed, replacements)
+  require before.combines_to(mix.sources, entry.key, entry.value)
+
+  claim map.agrees_with(entry)
+
+  prove every ids: [Id] {
+    if map.gives_key(ids, entry.key) { map.combines_to(ids, entry.key, entry.value) }
+  } by {
+    tracing_keeps_combination(map, before, removed, replacements, ids)
+    same_key_same_value(before, mix.sources, before.traced(replacements, ids), entry.key)
+  }
+}
+
+proof fn same_key_same_value(map: XorMap, a: [Id], b: [Id], key: Bits) {
+  require map.gives_key(a, key), map.gives_key(b, key)
+  claim every place: Place {
+    combined_bit(map.entries, a, place) == combined_bit(map.entries, b, place)
+  }
+
+  slots_give_entries(map, a)
+  slots_give_entries(map, b)
+  echelon.same_pivots_same_sum(
+    map.echelon.rows,
+    map.echelon.held,
+    map.slots_for_all(a),
+    map.slots_for_all(b),
+  )
+}
+
+proof fn agreeing_entry_is_sum(map: XorMap, entry: Entry, rest: Row) {
+  require map.agrees_with(entry), rest.is_rest_of(entry.key, map.echelon.held)
+  claim if every bit: Int { not rest.bits.has(bit) } {
+    is_sum_of(entry, rest.slots, map.echelon.held)
+  }
+
+  if every bit: Int { not rest.bits.has(bit) } {
+    picks = members(rest.slots)
+    ids = map.ids_in(picks, map.basis.size)
+    ids_in_slots(map, picks, picks, map.basis.size)
+    prove map.are_independent(ids)
+    prove map.gives_key(ids, entry.key)
+  }
+}
+
+proof fn distinct_ids_ascend(ids: List<Id>) {
+  require ids.size <= 1 << 48
+  require every i in 0..ids.size {
+    every j in 0..i { ids[j] != ids[i] }
+  }
+
+  claim is_ascending(ids.sorted())
+}
