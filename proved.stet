@@ -66,3 +66,39 @@ pub fn remove_then_get(edit map: XorMap, id: Id, key: Bits, others: [Id], value:
   proof xormap.others_are_unaffected(map, old map, id, others)
   map.get(key)
 }
+
+// Retiring forgets the retired bits and nothing else.
+pub fn get_around_retire(edit map: XorMap, bits: Bits, key: Bits) -> (Answer?, Answer?) {
+  claim result.0 == (old map).get(key)
+  claim if key.has_any(bits) { result.1 is none } else { result.1?.value == result.0?.value }
+
+  first = map.get(key)
+  retirement = map.retire(bits)
+  second = map.get(key)
+  proof xormap.answers_agree(map, old map, bits, retirement, [], map, old map, key, second, first)
+  (first, second)
+}
+
+// Retiring costs no redundancy. This removes the same entries from two copies of a map, after
+// retiring bits from the second one.
+pub fn remove_with_and_without_retiring(
+  map: XorMap,
+  bits: Bits,
+  stayed: [Id],
+  key: Bits,
+) -> (Answer?, Answer?) {
+  proved require every id in stayed { map.entry(id) is not none and not map.leaves(bits, id) }
+  claim if not key.has_any(bits) { result.1?.value == result.0?.value }
+
+  var plain = copy map, retired = copy map
+  retirement = retired.retire(bits)
+  spec after = retired
+  plain.remove_all(stayed)
+  retired.remove_all(stayed)
+  first = plain.get(key)
+  second = retired.get(key)
+  proof xormap.answers_agree(
+    after, map, bits, retirement, stayed, retired, plain, key, second, first,
+  )
+  (first, second)
+}

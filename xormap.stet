@@ -8,7 +8,7 @@ pub module
 
 must only panic explicitly
 
-part proofs/entries, proofs/complete, proofs/basis, proofs/retiring
+part proofs/entries, proofs/complete, proofs/basis, proofs/retiring, proofs/forgetting
 
 import bitset { BitSet }
 import ./echelon { Echelon, Row, are_distinct }
@@ -724,12 +724,15 @@ pub spec fn XorMap.cancels(self, bits: Bits, ids: [Id]) -> Bool {
   }
 }
 
+// An `any` or an `every` over this covers lists of any length, which one over `[Id]` doesn't.
+pub spec data Chosen { ids: List<Id> }
+
 // The entry leaves, and no combination of older ones that leave has the same retired bits.
 pub spec fn XorMap.is_canceller(self, bits: Bits, id: Id) -> Bool {
   opaque
-  @leaves(bits, id) and every older: [Id] {
-    if every each in older { each < id and @leaves(bits, each) } {
-      not @cancels(bits, older + [id])
+  @leaves(bits, id) and every older: Chosen {
+    if every each in older.ids { each < id and @leaves(bits, each) } {
+      not @cancels(bits, older.ids + [id])
     }
   }
 }

@@ -94,3 +94,26 @@ proof fn reducing_finds_bits(map: XorMap, key: Bits, rest: Row) {
     }
   }
 }
+
+// This is what `get` claims.
+spec fn XorMap.is_answer(self, key: Bits, found: Answer?) -> Bool {
+  (if found is some(answer) { @combines_to(answer.sources, key, answer.value) })
+    and every ids: [Id] {
+      if @gives_key(ids, key) {
+        found is some(answer) and @combines_to(ids, key, answer.value)
+      }
+    }
+}
+
+// However long a list of ids is, a short one combines to the same.
+proof fn answer_covers(map: XorMap, key: Bits, found: Answer?, ids: [Id]) {
+  require map.is_answer(key, found), map.gives_key(ids, key)
+  claim found is some(answer) and map.combines_to(ids, key, answer.value)
+
+  picks = map.slots_for_all(ids)
+  short = map.ids_in(picks, map.basis.size)
+  slots_give_entries(map, ids)
+  ids_in_slots(map, picks, picks, map.basis.size)
+  prove map.are_independent(short)
+  prove map.gives_key(short, key)
+}

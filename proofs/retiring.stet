@@ -85,19 +85,20 @@ proof fn no_answer_makes_canceller(
   require whole.are_leaving(bits, leaving), at < leaving.size
   require parts.has_parts(whole, bits, leaving[..at])
   require is_part(part, whole.entries[leaving[at]].key, bits)
-  require every numbers: [Id] { not parts.gives_key(numbers, part) }
+  require parts.is_answer(part, none)
   claim whole.is_canceller(bits, leaving[at])
 
   all_ascend(leaving)
-  prove every older: [Id] {
-    if every each in older { each < leaving[at] and whole.leaves(bits, each) } {
-      not whole.cancels(bits, older + [leaving[at]])
+  prove every older: Chosen {
+    if every each in older.ids { each < leaving[at] and whole.leaves(bits, each) } {
+      not whole.cancels(bits, older.ids + [leaving[at]])
     }
   } by {
-    prove every each in older { leaving[..at].has(each) }
-    numbers = older.map(id => Id(leaving[..at].find(id) else 0))
-    parts_combine(whole, parts, bits, leaving[..at], numbers, older)
-    joined_ids_combine(whole.entries, older, [leaving[at]])
+    prove every each in older.ids { leaving[..at].has(each) }
+    numbers = older.ids.map(id => Id(leaving[..at].find(id) else 0))
+    parts_combine(whole, parts, bits, leaving[..at], numbers, older.ids)
+    joined_ids_combine(whole.entries, older.ids, [leaving[at]])
+    if parts.gives_key(numbers, part) { answer_covers(parts, part, none, numbers) }
     prove not parts.gives_key(numbers, part)
   }
 }
