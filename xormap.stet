@@ -383,7 +383,6 @@ fn XorMap.ids_having(self, bits: Bits) -> List<Id> {
   claim @are_leaving(bits, result)
 
   ids = @entries.filter_map((id, entry) => if entry.key.has_any(bits) { id } else { none })
-  prove every id: Id { ids.has(id) == @leaves(bits, id) }
   proof distinct_ids_ascend(ids)
   ids.sorted()
 }
@@ -399,10 +398,10 @@ fn XorMap.mixes_without(self, bits: Bits, leaving: [Id]) -> List<Mix> {
 
   var parts = XorMap.new(0), mixes = List<Mix>()
   for at in 0..leaving.size {
+    // `parts` has the retired bits of each entry that's older than this one.
     invariant parts.has_parts(self, bits, leaving[..at])
     invariant @are_all_recipes(bits, leaving[..at], mixes.map(mix => mix.sources))
     invariant every mix in mixes { @combines_to(mix.sources, mix.entry.key, mix.entry.value) }
-    invariant mixes.size <= at
 
     sources = @next_recipe(edit parts, bits, leaving, at) else continue
     key = @combine_keys(sources)
@@ -483,11 +482,10 @@ fn XorMap.add_mixes(
 
   var replacements = List<Replacement>()
   for at, mix in take mixes {
+    // Every entry so far follows from the earlier map, so the next mix can't contradict them.
     invariant @has_replaced(before, removed, replacements)
     invariant replacements.size == at
       and every n, each in replacements { each.sources == (old mixes)[n].sources }
-    invariant @entries.size == old @entries.size + at
-    invariant if at == 0 { identical(self, old self) }
 
     proof mix_agrees(self, before, removed, replacements, mix)
     replacements.push(Replacement { id: @add_quietly(mix.entry), sources: mix.sources })

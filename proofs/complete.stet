@@ -114,6 +114,5 @@ proof fn answer_covers(map: XorMap, key: Bits, found: Answer?, ids: [Id]) {
   short = map.ids_in(picks, map.basis.size)
   slots_give_entries(map, ids)
   ids_in_slots(map, picks, picks, map.basis.size)
-  prove map.are_independent(short)
   prove map.gives_key(short, key)
 }

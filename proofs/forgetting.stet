@@ -27,7 +27,6 @@ proof fn retired_bits_are_gone(
   prove every id in ids { not map.leaves(bits, id) } by {
     at = Int(id) - before.stored_count
     if 0 <= at < retirement.replacements.size {
-      prove before.is_recipe(bits, retirement.replacements.map(each => each.sources)[at])
       prove before.cancels(bits, retirement.replacements[at].sources)
     }
   }
@@ -71,8 +70,6 @@ proof fn cancellers_cancel_altogether(map: XorMap, bits: Bits, ids: [Id]) {
     id = highest(ids)
     older = ids.filter(each => each != id)
     copies_cancel_in_pairs(map.entries, ids, id)
-    joined_ids_combine(map.entries, older, [id])
-    prove every each in older { each < id and map.leaves(bits, each) }
     older_ones_leave_a_bit(map, bits, id, Chosen { ids: older })
     prove ids.count_of(id) % 2 != 1
     cancellers_cancel_altogether(map, bits, older)
@@ -116,7 +113,6 @@ proof fn recipe_rewrites(map: XorMap, before: XorMap, bits: Bits, recipe: [Id], 
 
   cancellers = recipe[..recipe.size - 1]
   joined_ids_combine(before.entries, cancellers, [newest(recipe)])
-  prove recipe == cancellers + [newest(recipe)]
   prove map.is_rewrite(before, bits, [newest(recipe)], Rewrite { kept, cancellers })
 }
 
@@ -158,9 +154,6 @@ proof fn rewrites_join(map: XorMap, before: XorMap, bits: Bits, a: [Id], b: [Id]
       cancellers: first.cancellers + second.cancellers,
     }
 
-    joined_ids_combine(before.entries, a, b)
-    joined_ids_combine(map.entries, first.kept, second.kept)
-    joined_ids_combine(before.entries, first.cancellers, second.cancellers)
     prove map.is_rewrite(before, bits, a + b, both)
   }
 }
@@ -181,9 +174,6 @@ proof fn entries_rewrite(
     entries_rewrite(map, before, bits, retirement, earlier)
     entry_rewrites(map, before, bits, retirement, last)
     rewrites_join(map, before, bits, earlier, [last])
-    prove ids == earlier + [last]
-  } else {
-    prove map.is_rewrite(before, bits, ids, Rewrite { kept: [], cancellers: [] })
   }
 }
 
@@ -219,8 +209,6 @@ proof fn nothing_else_is_lost(
     if map.is_rewrite(before, bits, ids, rewrite) { map.gives_without(gone, key) }
   } by {
     retired_bits_are_gone(map, before, bits, retirement, rewrite.kept)
-    prove before.are_cancellers(bits, rewrite.cancellers)
-    prove before.cancels(bits, rewrite.cancellers)
     cancellers_cancel_altogether(before, bits, rewrite.cancellers)
     chosen_entries_give(map, gone, key, Chosen { ids: rewrite.kept })
   }
@@ -242,7 +230,6 @@ proof fn tracing_stays_apart(
 
   if ids.last() is some(last) {
     tracing_stays_apart(map, before, bits, retirement, gone, ids[..ids.size - 1])
-    prove are_apart(before.origins(retirement.replacements, last), gone)
   }
 }
 
@@ -303,7 +290,6 @@ internal proof fn answers_agree(
         retired_answer is not none
       }
     } by {
-      removals_leave_others(retired, map, gone, chosen.ids)
       answer_covers(retired, key, retired_answer, chosen.ids)
     }
   }

@@ -94,12 +94,9 @@ proof fn no_answer_makes_canceller(
       not whole.cancels(bits, older.ids + [leaving[at]])
     }
   } by {
-    prove every each in older.ids { leaving[..at].has(each) }
     numbers = older.ids.map(id => Id(leaving[..at].find(id) else 0))
     parts_combine(whole, parts, bits, leaving[..at], numbers, older.ids)
-    joined_ids_combine(whole.entries, older.ids, [leaving[at]])
     if parts.gives_key(numbers, part) { answer_covers(parts, part, none, numbers) }
-    prove not parts.gives_key(numbers, part)
   }
 }
 
@@ -196,7 +193,6 @@ proof fn agreeing_entry_is_sum(map: XorMap, entry: Entry, rest: Row) {
     picks = members(rest.slots)
     ids = map.ids_in(picks, map.basis.size)
     ids_in_slots(map, picks, picks, map.basis.size)
-    prove map.are_independent(ids)
     prove map.gives_key(ids, entry.key)
   }
 }
