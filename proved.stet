@@ -79,26 +79,36 @@ pub fn get_around_retire(edit map: XorMap, bits: Bits, key: Bits) -> (Answer?, A
   (first, second)
 }
 
-// Retiring costs no redundancy. This removes the same entries from two copies of a map, after
-// retiring bits from the second one.
+// Retiring costs no redundancy. This removes the same entries from a map, and from a copy of it
+// whose bits have been retired.
 pub fn remove_with_and_without_retiring(
-  map: XorMap,
+  edit map: XorMap,
   bits: Bits,
   stayed: [Id],
   key: Bits,
 ) -> (Answer?, Answer?) {
   proved require every id in stayed { map.entry(id) is not none and not map.leaves(bits, id) }
-  claim if not key.has_any(bits) { result.1?.value == result.0?.value }
+  claim map.has_replaced(old map, stayed, []) and result.0 == map.get(key)
+  claim if key.has_any(bits) { result.1 is none } else { result.1?.value == result.0?.value }
 
-  var plain = copy map, retired = copy map
+  var retired = copy map
   retirement = retired.retire(bits)
   spec after = retired
-  plain.remove_all(stayed)
+  map.remove_all(stayed)
   retired.remove_all(stayed)
-  first = plain.get(key)
+  first = map.get(key)
   second = retired.get(key)
   proof xormap.answers_agree(
-    after, map, bits, retirement, stayed, retired, plain, key, second, first,
+    after,
+    old map,
+    bits,
+    retirement,
+    stayed,
+    retired,
+    map,
+    key,
+    second,
+    first,
   )
   (first, second)
 }
