@@ -47,6 +47,7 @@ Keys can be of any width. Entries get the ids 0, 1, 2 and so on, and an id is ne
 | `insert(key, value)` | Returns one of the three cases below. It fails with `WrongValueSize` if the value has another size. |
 | `get(key)` | Returns the implied `value` and its `sources`, oldest first, or none if no entries combine to the key. |
 | `remove(id)` | Takes an entry out and returns it, or returns none if it isn't there. |
+| `retire(bits)` | Forgets these bits and nothing else, so that their positions can be reused. See below. |
 | `known_bits()` | Lists every single bit that's known, with its value. |
 | `entry(id)`, `ids()` | Return an entry as it was inserted, and the ids of all of them, oldest first. |
 | `size()`, `rank()` | Count all the entries, and the independent ones. |
@@ -57,14 +58,106 @@ Keys can be of any width. Entries get the ids 0, 1, 2 and so on, and an id is ne
 | `:redundant(id)` | the same value | It's stored, and can stand in for an entry that's removed later. |
 | `:contradictory(conflict)` | another value | Nothing changes. `conflict` has that other value, and one combination of entries that gives it. |
 
+## Retiring bits
+After `retire(bits)`, a key that has one of those bits has no answer, and every other key has the
+value that it had. A retired position is free to take another value, and is announced when it's known
+again. The call never fails, and changes nothing if no entry has the bits.
+
+Every entry that has a retired bit leaves the map. Taking those oldest first, one is a *canceller* if
+no combination of older ones has the same retired bits. Each of the rest is replaced by its
+exclusive-or with the cancellers that have them, unless that leaves its key with no bits. The map ends
+up as if you had removed the leaving entries and then inserted the replacements, both in that order.
+A replacement is an ordinary entry, and is stored even if it's redundant.
+
+| The result's field | Has |
+|-|-|
+| `known` | The retired bits that were known just before, in ascending order, with their values. |
+| `removed` | The ids that left, oldest first. |
+| `replacements` | Each one's `id`, and the `sources` that it was made from, oldest first. The map doesn't remember these, so keep them if you want to trace an answer to the original packets. |
+
+This receives an endless stream on four positions. **You must drop a late packet that covers a
+position that has been reused.** The map can't tell the old packet from the new one at that position,
+and would give wrong values.
+
+```stet
+import local/xormap { Bits, XorMap }
+
+const window = 4
+
+// The map holds the packets from `oldest` on. Packet n has the position n % window.
+type Receiver { map: XorMap = XorMap.new(1), oldest: Size = 0 }
+
+// Takes the exclusive-or of the packets that have these numbers.
+fn Receiver.receive(edit self, numbers: [Size], value: u8) {
+  first = numbers.min() else return
+  if first < @oldest or numbers.any(n => n >= first + window) {
+    Console.print("dropped {numbers}, which doesn't fit the window")
+    return
+  }
+
+  while numbers.any(n => n >= @oldest + window) { @retire_oldest() }
+  match @map.insert(Bits.of(numbers.map(n => n % window)), [value]) {
+    :new(_, known) => for each in known {
+      n = @oldest + (each.bit - @oldest).floor_mod(window)
+      Console.print("packet {n} is {each.value[0]}")
+    }
+    :redundant(_) => {}
+    :contradictory(_) => Console.print("{numbers} conflicts with earlier packets")
+  }
+}
+
+fn Receiver.retire_oldest(edit self) {
+  retirement = @map.retire(Bits.of([@oldest % window]))
+  if retirement.known.is_empty() { Console.print("packet {@oldest} is lost") }
+  @oldest += 1
+
+  // A replacement is redundant if it isn't cited for its own key. Those can pile up (see Cost).
+  for each in retirement.replacements {
+    entry = @map.entry(each.id) else panic("a replacement is in the map")
+    if @map.get(entry.key)?.sources != [each.id] { _ = @map.remove(each.id) }
+  }
+}
+
+fn main() {
+  var receiver = Receiver {}  // Packet n is 10 + n.
+  receiver.receive([0, 1, 2], 10 ^ 11 ^ 12)
+  receiver.receive([0, 1, 3], 10 ^ 11 ^ 13)
+  receiver.receive([4], 14)
+  receiver.receive([3, 5], 13 ^ 15)
+  receiver.receive([0], 10)  // This is late, and packet 4 has its position.
+  receiver.receive([4, 5], 14 ^ 15)
+}
+```
+
+The first two entries leave with packet 0, but what they said about packets 2 and 3 is kept:
+
+```text
+packet 0 is lost
+packet 4 is 14
+packet 1 is lost
+dropped [0], which doesn't fit the window
+packet 5 is 15
+packet 2 is 12
+packet 3 is 13
+```
+
 ## Cost
 A lookup does one exclusive-or for each bit of its key and each source. An insertion or a removal
 does up to one for each independent key, so filling a map with n dense keys of n bits takes cubic
 time. Each value is stored once.
 
 Keys are dense: a key takes a byte for every eight positions up to the highest bit that it has ever
-had, and the map keeps a few times that until the entry is removed. So number your bits from 0,
-reuse positions in a long stream, and check a position that comes from outside.
+had, and the map keeps a few times that until the entry is removed or the bit is retired. So number
+your bits from 0, retire and reuse positions in a long stream, and check a position that comes from
+outside.
+
+Retiring takes a pass over the entries, and then about a removal, a lookup and an insertion for each
+one that leaves. A stream on a fixed set of positions runs in level memory and at a level speed, as
+long as redundant entries don't pile up. **They can, because a redundant replacement is stored.** If
+packet n-1 is sent again after each mix of n-1 and n, every copy is replaced for ever, and the map
+gains an entry for each packet. So remove redundant replacements as the example does, which loses no
+answer unless you later remove an entry that one could have stood in for. An entry whose key has no
+bits never leaves either, so don't insert those.
 
 Three costs are easy to miss:
 - Each bit that's announced, or listed by `known_bits`, costs a lookup. The insertion that solves a
@@ -124,5 +217,5 @@ huge bit position from outside can still use up memory (see Cost).
   take little more work than single bits, upward, downward or shuffled (tests/cost.tests).
 - That it works at the sizes above, where test/scale.stet checks the values and a sample of the
   sources. It prints the times, but doesn't hold them to a limit.
-- That the example above builds in a new project and prints what's shown (test/readme.sh), the
+- That the examples above build in a new project and print what's shown (test/readme.sh), the
   demo's output, and the wording of `WrongValueSize`.

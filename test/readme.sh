@@ -1,5 +1,5 @@
 #!/bin/sh
-# Follows README.md as a new user would: adds the package to an empty program, pastes in the
+# Follows README.md as a new user would: adds the package to an empty program, pastes in each
 # example, and runs it.
 set -eu
 
@@ -11,11 +11,18 @@ stet new "$work/user" tool empty
 cd "$work/user"
 stet add "$package" local/xormap
 
-# Prints the lines of the README's code block in this language.
-block() { sed -n "/^\`\`\`$1\$/,/^\`\`\`\$/p" "$package/README.md" | sed '1d;$d'; }
+# Prints the lines of the README's nth code block in a language.
+block() {
+  awk -v language="$1" -v n="$2" '
+    /^```/ { inside = ($0 == "```" language && ++seen == n); next }
+    inside
+  ' "$package/README.md"
+}
 
 rm -f src/*
-block stet > src/main.stet
-block text > "$work/promised"
-stet run src/main.stet > "$work/printed"
-diff -u "$work/promised" "$work/printed"
+for example in 1 2; do
+  block stet $example > src/main.stet
+  block text $example > "$work/promised"
+  stet run src/main.stet > "$work/printed"
+  diff -u "$work/promised" "$work/printed"
+done
