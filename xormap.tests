@@ -205,3 +205,18 @@ test "the last id is given out, and then the map panics and doesn't reuse one" {
     full.insert(key, [1])
   }) fails tasks.StopReport { reason: :panic, .. }
 }
+
+test "retiring doesn't reuse an id either, once they have run out" {
+  var map = XorMap.new(1)
+  _ = map.add([0], 1)
+  _ = map.add([0, 1], 3)
+  map.stored_count = Size.largest()
+  sim.allow_panics(1)
+  expect tasks.isolated(() => {
+    var full = copy map
+    full.retire(Bits.of([0]))
+  }) fails tasks.StopReport { reason: :panic, .. }
+
+  // This makes no replacement, so it needs no id.
+  expect map.retire(Bits.of([1])).removed == [1]
+}
