@@ -21,7 +21,7 @@
    including those that were redundant, is still found, and nothing else is.
 7. The entries that answers cite are independent, so no combination of them cancels out, and `rank`
    counts them.
-8. No key, value or id that I pass makes the map panic, as long as there's memory for it.
+8. No key, value, id or set of bits that I pass makes the map panic, as long as there's memory for it.
 9. A key with a far bit takes memory only while its entry is in the map. A replacement keeps no room
    for a bit that was retired or canceled.
 10. Retiring forgets the retired bits and nothing else. A key that has one has no answer. Any other

@@ -169,18 +169,19 @@ Three costs are easy to miss:
 - Every entry can take a bit for each independent entry that the map had at its fullest. To get that
   back, insert the entries into a new map.
 
-test/scale.stet took these times on one x86-64 core, in 20 MB:
+test/scale.stet took these times on one x86-64 core, in 50 MB:
 
 | Load | Time |
 |-|-|
 | Decode 1,024 packets of 1,400 bytes from random mixes of them | 0.03 s |
 | Decode 4,096 packets of 16 bytes | 0.4 s |
 | Then remove half of those entries | 0.15 s |
+| Retire half of 4,096 decoded packets in one call | 0.5 s |
 | Slide a window of 100,000 entries over 300,000, with 64-bit keys | 0.4 s |
 
 ## What's proved
-These hold for keys and values of any size, after any insertions and removals. They rely on the
-claims of the standard library and `bitset`, and on memory not running out.
+These hold for keys and values of any size, after any insertions, removals and retirements. They rely
+on the claims of the standard library and `bitset`, and on memory not running out.
 - The entries cited for an answer are in the map, are each cited once, and combine exactly to the key
   and the value.
 - If any entries combine to a key, redundant ones included, `get` answers for it, with the value that
@@ -196,14 +197,23 @@ claims of the standard library and `bitset`, and on memory not running out.
 - A removal takes out only the entry that it names, and leaves the next id as it was. Whatever the
   others combined to is still found, and no answer cites the one that was removed (proved.stet).
   Removing an id that isn't there changes nothing.
-- An answer cites only independent entries. An entry becomes one by being new, or by standing in for
-  one that's removed, and stays one until it's removed itself. If any redundant entries could stand
-  in, the newest of them does, and no other.
+- After retiring, a key that has a retired bit has no answer, and any other has the value that it had,
+  or still has none. If you then remove entries that stayed, those other keys have just the values
+  that they'd have had without the retiring (proved.stet).
+- Retiring reports exactly the retired bits that were known, with their values, and takes out and
+  reports exactly the entries that have a retired bit. It alters no other entry, never increases
+  their number, and changes nothing if none leaves.
+- Each leaving entry that isn't a canceller gets one replacement, in order and under the next id,
+  unless its key would have no bits. Its sources are that entry and older cancellers, and it's exactly
+  their exclusive-or.
+- An answer cites only independent entries. In `insert` and `remove`, an entry becomes one by being
+  new, or by standing in for one that's removed, and stays one until it's removed itself. If any
+  redundant entries could stand in, the newest of them does, and no other.
 - `rank` counts the independent entries, and no combination of those cancels out (proved.stet).
 - `ids` lists exactly the entries that are in the map, oldest first, and `size` counts them.
-- `get`, `insert`, `remove`, `known_bits` and `ids` always end. Making a map and calling it never
-  panic, except that `insert` does once the map has stored 2^56 entries and has no ids left. That's
-  checked at run time.
+- `get`, `insert`, `remove`, `retire`, `known_bits` and `ids` always end. Making a map and calling it
+  never panic, except that `insert` and `retire` do if they need an id once the map has stored 2^56
+  entries. That's checked at run time.
 
 The proofs stop at the map's own calls. They don't cover time or memory, or the making of a key, so a
 huge bit position from outside can still use up memory (see Cost).
@@ -212,6 +222,11 @@ huge bit position from outside can still use up memory (see Cost).
 - That the map answers for 2^rank keys. tests/model.tests checks this and the rules above against a
   model that lists every combination of five bits. tests/wide.tests checks the rules above against
   plain elimination, with up to 160 independent entries. Both say exactly which entries are cited.
+- Which entries are independent after retiring, and so which are cited. Both models check that it's as
+  if the leaving entries had been removed, and the replacements inserted.
+- That a chain of a million packets on eight positions takes level memory and work, as does a stream
+  with repeats if its redundant replacements are removed, and that a retired far bit gives its memory
+  back (tests/cost.tests).
 - That a steady turnover of entries reuses the map's slots.
 - That a key with a far bit only takes memory while it's in the map, and that chains of linked bits
   take little more work than single bits, upward, downward or shuffled (tests/cost.tests).
