@@ -1,12 +1,11 @@
 # Notes
 
 ## Open questions about the spec
-- **Should a replacement be dropped if the earlier ones of the same call combine to it?** Retiring
-  has to store every redundant replacement, and also keep any stream in level memory, and some
-  streams can't have both. If packet n-1 is sent again after each mix of n-1 and n, the mix is always
-  the canceller, so each copy is replaced for ever, and the map gains an entry for every packet. The
-  map stores them, since that rule is exact and the caller can remove them. Dropping just those would
-  keep such a stream level, and keep rules 10 to 12, but it would change ids and sizes.
+- **Is it right to refuse a correction that other entries contradict?** The ticket gives the entry
+  its value, and doesn't mention this case. But if other entries combine to its key, they give the
+  old value, so the key would have two values, against rule 2. Changing or removing those others
+  would break rule 13. So the correction is refused, and names them. The price is that a mistake that
+  was inserted twice can't be corrected until one copy is removed.
 
 ## Rules that must always hold
 1. The entries cited for an answer are in the map, and combine exactly to the key that I asked for
@@ -30,6 +29,10 @@
     increases the number of entries.
 12. Retiring costs me no redundancy. If I then remove entries that stayed, a key with no retired bit
     has an answer just when it would have had one without the retiring.
+13. A correction changes that one entry's value and nothing else. The same keys have answers, and cite
+    the same entries.
+14. I'm told of exactly the known bits whose values a correction changed.
+15. A correction that isn't made changes nothing.
 
 ## Other rules
 - A value of the wrong size is refused and not padded, since padding would hide where a packet ends.
@@ -51,6 +54,14 @@
 - An id means something only to the map that gave it, and to later copies of that map.
 - A retired bit that wasn't known is forgotten without being reported.
 - An entry whose key has no bits never leaves in a retirement.
+- A replacement is dropped, using no id, if the earlier replacements of the same call combine to its
+  key. It isn't reported, and isn't there to stand in if one of those is removed. Any other redundant
+  replacement is stored.
 - A replacement's sources have all left the map, so `entry` no longer finds them.
 - Retiring can't fail, but a replacement needs an id, so it panics as `insert` does once the map has
   stored 2^56 entries.
+- A correction keeps the entry's id, key and age, and uses up no id. One with both a wrong size and an
+  id that isn't in the map is refused for its size.
+- Giving an entry the value that it has succeeds, even if other entries combine to its key.
+- A correction that's contradictory names the combination that would be cited for the entry's key if
+  the entry were removed. For an entry whose key has no bits, that's no entries.
