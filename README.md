@@ -65,9 +65,10 @@ again. The call never fails, and changes nothing if no entry has the bits.
 
 Every entry that has a retired bit leaves the map. Taking those oldest first, one is a *canceller* if
 no combination of older ones has the same retired bits. Each of the rest is replaced by its
-exclusive-or with the cancellers that have them, unless that leaves its key with no bits. The map ends
-up as if you had removed the leaving entries and then inserted the replacements, both in that order.
-A replacement is an ordinary entry, and is stored even if it's redundant.
+exclusive-or with the cancellers that have them. That replacement is dropped, and uses no id, if its
+key has no bits or the earlier replacements of the same call combine to it. Any other is stored as an
+ordinary entry, even if it's redundant. The map ends up as if you had removed the leaving entries and
+then inserted the replacements, both in that order.
 
 | The result's field | Has |
 |-|-|
@@ -110,12 +111,6 @@ fn Receiver.retire_oldest(edit self) {
   retirement = @map.retire(Bits.of([@oldest % window]))
   if retirement.known.is_empty() { Console.print("packet {@oldest} is lost") }
   @oldest += 1
-
-  // A replacement is redundant if it isn't cited for its own key. Those can pile up (see Cost).
-  for each in retirement.replacements {
-    entry = @map.entry(each.id) else panic("a replacement is in the map")
-    if @map.get(entry.key)?.sources != [each.id] { _ = @map.remove(each.id) }
-  }
 }
 
 fn main() {
@@ -151,13 +146,10 @@ had, and the map keeps a few times that until the entry is removed or the bit is
 your bits from 0, retire and reuse positions in a long stream, and check a position that comes from
 outside.
 
-Retiring takes a pass over the entries, and then about a removal, a lookup and an insertion for each
-one that leaves. A stream on a fixed set of positions runs in level memory and at a level speed, as
-long as redundant entries don't pile up. **They can, because a redundant replacement is stored.** If
-packet n-1 is sent again after each mix of n-1 and n, every copy is replaced for ever, and the map
-gains an entry for each packet. So remove redundant replacements as the example does, which loses no
-answer unless you later remove an entry that one could have stood in for. An entry whose key has no
-bits never leaves either, so don't insert those.
+Retiring takes a pass over the entries, and then about a removal, two lookups and two insertions for
+each one that leaves. A stream on a fixed set of positions, which are each retired in their turn, runs
+in level memory and at a level speed. The exception is an entry whose key has no bits, which never
+leaves, so don't insert those.
 
 Three costs are easy to miss:
 - Each bit that's announced, or listed by `known_bits`, costs a lookup. The insertion that solves a
@@ -225,7 +217,7 @@ huge bit position from outside can still use up memory (see Cost).
 - Which entries are independent after retiring, and so which are cited. Both models check that it's as
   if the leaving entries had been removed, and the replacements inserted.
 - That a chain of a million packets on eight positions takes level memory and work, as does a stream
-  with repeats if its redundant replacements are removed, and that a retired far bit gives its memory
+  with repeats, that random streams don't pile up entries, and that a retired far bit gives its memory
   back (tests/cost.tests).
 - That a steady turnover of entries reuses the map's slots.
 - That a key with a far bit only takes memory while it's in the map, and that chains of linked bits

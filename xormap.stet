@@ -396,7 +396,7 @@ fn XorMap.mixes_without(self, bits: Bits, leaving: [Id]) -> List<Mix> {
   claim every mix in result { @combines_to(mix.sources, mix.entry.key, mix.entry.value) }
   claim result.size <= leaving.size
 
-  var parts = XorMap.new(0), mixes = List<Mix>()
+  var parts = XorMap.new(0), earlier = XorMap.new(0), mixes = List<Mix>()
   for at in 0..leaving.size {
     // `parts` has the retired bits of each entry that's older than this one.
     invariant parts.has_parts(self, bits, leaving[..at])
@@ -405,7 +405,10 @@ fn XorMap.mixes_without(self, bits: Bits, leaving: [Id]) -> List<Mix> {
 
     sources = @next_recipe(edit parts, bits, leaving, at) else continue
     key = @combine_keys(sources)
-    if key.first_from(0) is none { continue }
+
+    // `earlier` has the key of each mix so far. It always answers for a key with no bits.
+    if earlier.get(key) is not none { continue }
+    _ = earlier.add_quietly(Entry { key, value: [] })
     mixes.push(Mix { entry: Entry { key, value: @combine_values(sources) }, sources })
   }
 

@@ -133,7 +133,10 @@ fn dense_retiring(count: Size, packet_size: Size) {
   timed("retire half of {count} packets of {packet_size} bytes", () => {
     retirement = map.retire(Bits.new().complement(count / 2))
     check(retirement.known.map(each => each.value) == packets[..count / 2], "they're reported")
-    check(retirement.replacements.size == count / 2 + 64, "each retired bit costs one entry")
+    check(
+      retirement.replacements.size == count / 2,
+      "there's a replacement for each bit that's left",
+    )
     for each in retirement.replacements.last_items(64) {
       entry = map.entry(each.id) else panic("expected that each replacement is in the map")
       check_sources(before, entry.key, Answer { value: entry.value, sources: each.sources })

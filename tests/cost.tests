@@ -3,7 +3,7 @@
 import random
 import runtime
 import tasks
-import xormap { Bits, Id, Insertion, KnownBit, Replacement, WrongValueSize, XorMap }
+import xormap { Bits, Id, Insertion, KnownBit, WrongValueSize, XorMap }
 
 fn steps_so_far() -> Int {
   runtime.read(:test_steps) else panic("a test counts its steps")
@@ -222,33 +222,36 @@ test "a million packets on eight positions take level memory and work" {
   })
 }
 
-// Retires a packet's position, and then sends it mixed with the one before, and that one again.
-fn send_with_repeat(edit map: XorMap, n: Size) -> List<Replacement> {
-  retirement = map.retire(Bits.of([packet(n).bit]))
-  if n > 0 {
-    _ = send(edit map, [n - 1, n])
-    _ = send(edit map, [n - 1])
-  }
-
-  retirement.replacements
-}
-
-// The rule for replacements leaves no choice here. See the open question in NOTES.md.
-test "a repeated packet is replaced for ever if its canceller always has a newer one" {
-  var map = XorMap.new(1)
-  for n in 0..200 {
-    _ = send_with_repeat(edit map, n)
-    expect map.size() == n + min(n, position_count - 1)
-  }
-}
-
-test "that stream is level too if the caller removes the redundant replacements" {
-  expect_level_stream(20_000, 2000, (map, n) => {
-    for each in send_with_repeat(edit map, n) {
-      entry = map.entry(each.id) else panic("a replacement is in the map")
-      if map.get(entry.key)?.sources != [each.id] { _ = map.remove(each.id) }
+// Each repeat outlives its packet, since the mix with the next packet cancels it.
+test "a stream that repeats each packet is level without any removals" {
+  set_time_limit(120s)
+  expect_level_stream(100_000, 2000, (map, n) => {
+    if n >= position_count {
+      expect map.retire(Bits.of([packet(n).bit])).known == [packet(n - position_count)]
     }
 
-    expect n == 0 or map.known_bits().has(packet(n))
+    if n > 0 {
+      expect send(edit map, [n - 1, n]) is :new(_, known) and known == [packet(n)]
+    }
+
+    _ = send(edit map, [max(0, n - 1)])
+    expect map.size() <= 15
   })
+}
+
+// A retirement stores fewer replacements than there are positions, and every entry leaves within
+// one round of them. Nothing here depends on which mixes are sent.
+test "no stream of mixes piles up entries, if its positions are retired in turn" (seed: Int) {
+  var rng = random.new(seed), map = XorMap.new(1)
+  mixes_per_packet = 1 + rng.below(4)
+  for n in 0..200 {
+    expect map.retire(Bits.of([packet(n).bit])).replacements.size < position_count
+    for _ in 0..mixes_per_packet {
+      var numbers = Set<Size>()
+      for _ in 0..=rng.below(3) { numbers.add(max(0, n - rng.below(position_count))) }
+      expect send(edit map, numbers.keys()) is not :contradictory(_)
+    }
+
+    expect map.size() <= position_count * (position_count - 1 + mixes_per_packet)
+  }
 }

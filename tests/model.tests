@@ -137,11 +137,13 @@ fn Pair.retire(edit self, retired: Int) {
 
   var canceller_mixes: List<Mix> = [Mix { ids: [], mask: 0, value: 0 }]
   var replacements = List<Replacement>()
+  first_new = Id(@stored)
   for fact in leaving {
+    earlier = closure(@facts.filter(each => each.id >= first_new))
     mixes = canceller_mixes.map(mix => mix.plus(fact))
     match mixes.filter(mix => (mix.mask & retired) == 0) {
       [] => canceller_mixes.extend(mixes)
-      [mix] => if mix.mask != 0 {
+      [mix] => if not earlier.has(mix.mask) {
         replacements.push(Replacement { id: @add_fact(mix.mask, mix.value), sources: mix.ids })
       }
       else => panic("several combinations of cancellers have the same retired bits")

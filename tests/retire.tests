@@ -63,6 +63,39 @@ test "several bits are retired at once, and a replacement with no bits uses no i
   expect map.ids() == [5, 6] and map.get(Bits.of([3, 4])) == cited(0x18, [5, 6])
 }
 
+test "a replacement is dropped, and uses no id, if earlier ones combine to its key" {
+  var map = map_of([
+    ([0, 1], 0x03),
+    ([0, 2], 0x05),
+    ([0, 3], 0x09),
+    ([0, 1, 2, 3], 0x0f),
+    ([0, 2], 0x05),
+    ([0, 4], 0x11),
+  ])
+
+  expect map.retire(Bits.of([0])) == Retirement {
+    known: [],
+    removed: [0, 1, 2, 3, 4, 5],
+    replacements: [made(6, [0, 1]), made(7, [0, 2]), made(8, [0, 5])],
+  }
+
+  expect holds(map, 6, [1, 2], 0x06) and holds(map, 7, [1, 3], 0x0a) and holds(map, 8, [1, 4], 0x12)
+  expect map.ids() == [6, 7, 8]
+}
+
+test "it's stored if that also takes an entry that stayed, or another call's replacement" {
+  var map = map_of([([5, 1], 0x22), ([5, 2], 0x24), ([0], 0x01), ([0, 1], 0x03), ([0, 2], 0x05)])
+  expect map.retire(Bits.of([5])).replacements == [made(5, [0, 1])]
+  expect map.retire(Bits.of([0])).replacements == [made(6, [2, 3]), made(7, [2, 4])]
+  expect map.size() == 3 and map.rank() == 2
+}
+
+test "a redundant replacement counts among the earlier ones" {
+  var map = map_of([([1], 0x02), ([0], 0x01), ([0, 1], 0x03), ([0, 1], 0x03)])
+  expect map.retire(Bits.of([0])).replacements == [made(4, [1, 2])]
+  expect map.ids() == [0, 4]
+}
+
 test "an entry that stayed stands in before any replacement is stored" {
   var map = map_of([([0], 0x01), ([0, 1], 0x03), ([1], 0x02), ([1], 0x02)])
   expect map.retire(Bits.of([0]))

@@ -137,7 +137,7 @@ fn Pair.retire(edit self, retired: Mask) {
 
   // These have just their retired bits.
   var cancellers = List<Fact>()
-  var replacements = List<Replacement>()
+  var replacements = List<Replacement>(), earlier = List<Fact>()
   for fact in leaving {
     part = common(fact.key, retired)
     older = Solver.of(cancellers).get(part) else {
@@ -152,8 +152,10 @@ fn Pair.retire(edit self, retired: Mask) {
       value ^= source.value
     }
 
-    if key != nothing {
-      replacements.push(Replacement { id: @add_fact(key, value), sources })
+    if Solver.of(earlier).get(key) is none {
+      id = @add_fact(key, value)
+      replacements.push(Replacement { id, sources })
+      earlier.push(Fact { id, key, value, is_independent: true })
     }
   }
 
