@@ -81,6 +81,13 @@ pub fn Echelon.solved_bits(self) -> List<Size> {
   @rows.filter_map((pivot, row) => if row.is_solved(pivot) { pivot } else { none })
 }
 
+// Returns just those whose combination has this slot's entry in it.
+pub fn Echelon.solved_bits_citing(self, slot: Size) -> List<Size> {
+  @rows.filter_map((pivot, row) => {
+    if row.slots.has(slot) and row.is_solved(pivot) { pivot } else { none }
+  })
+}
+
 // Chooses a pivot from what `reduce` left of a key, or returns none if it left nothing. Any bit
 // near the top would do, but `add` rewrites each row that has it, so this takes the highest or the
 // lowest of those, whichever fewer rows have.
@@ -179,6 +186,11 @@ pub fn Echelon.substitute(edit self, slot: Size, others: BitSet, entry: ProofOnl
   }
 
   proof replacing_tells_apart(old @rows, @rows, old @held, slot, others, entry)
+}
+
+// Records that a slot's entry has another value. This only matters to claims, and changes no row.
+pub fn Echelon.revalue(edit self, slot: Size, entry: ProofOnly<Entry>) {
+  @held = proof_only(@held.with_entry(slot, entry))
 }
 
 // Makes a set of slots combine to what it did before this slot's entry was substituted.

@@ -37,6 +37,15 @@ pub type Insertion =
   // The key has the other value that's in this answer. Nothing is stored.
   | contradictory(Answer)
 
+pub type Correction =
+  // The entry had this value, and has the new one. These known bits, in ascending order, have
+  // changed to the values that they're listed with.
+  | corrected(List<u8>, List<KnownBit>)
+  // No entry has the id.
+  | missing
+  // The other entries in this answer give the entry's key the value that it has, so it keeps it.
+  | contradictory(Answer)
+
 pub data Retirement {
   // The retired bits that were known just before, in ascending order.
   known: List<KnownBit>,
@@ -121,7 +130,7 @@ pub fn XorMap.ids(self) -> List<Id> {
   @entries.keys().sorted()
 }
 
-// Returns an entry as it was inserted, or none if it isn't in the map.
+// Returns an entry as it was inserted or last corrected, or none if it isn't in the map.
 pub fn XorMap.entry(self, id: Id) -> read Entry? {
   claim never panics
   claim identical(result, @entries.get(id))
@@ -272,6 +281,42 @@ fn ids_have_run_out(stored_count: Size) -> never {
   proved require stored_count == 1 << 56
 
   panic("the map has given out all of its ids")
+}
+
+// Gives an entry another value, unless that contradicts the other entries. It keeps its id and key.
+pub fn XorMap.correct(edit self, id: Id, value: [u8]) -> Correction fails WrongValueSize {
+  if value.size != @value_size {
+    fail WrongValueSize { expected: @value_size, actual: value.size }
+  }
+
+  entry = @entries.get(id) else return :missing
+  if entry.value == value { return :corrected(value, []) }
+  if @spares.get(id) is some(slots) { return :contradictory(@answer(slots)) }
+
+  slot = @basis.find(id) else panic("an entry that isn't a spare has a slot")
+  if newest_spare_using(@spares, slot) is some(heir) {
+    return :contradictory(@answer_through(heir, slot))
+  }
+
+  old_value = @replace_value(id, slot, value)
+  :corrected(old_value, @known(@echelon.solved_bits_citing(slot)))
+}
+
+// Returns what a spare that uses the slot, and its other slots, give for the slot's own key.
+fn XorMap.answer_through(self, spare: Id, slot: Size) -> Answer {
+  var others = copy @spares[spare]
+  others.remove(slot)
+  var sources = @answer(others).sources
+  sources.push(spare)
+  sources.sort()
+  Answer { value: @combine_values(sources), sources }
+}
+
+// Returns the old value. Elimination only involves keys, so none of it has to be done again.
+fn XorMap.replace_value(edit self, id: Id, slot: Size, value: [u8]) -> List<u8> {
+  old_value = replace(edit @entries[id].value, value)
+  @echelon.revalue(slot, proof_only(@entries[id]))
+  old_value
 }
 
 // Takes an entry out and returns it, or returns none if it isn't in the map. Whatever follows from

@@ -1,23 +1,6 @@
 // Examples of retiring bits. Every value is one byte.
-import xormap { Answer, Bits, Id, Insertion, KnownBit, Replacement, Retirement, XorMap }
-
-fn map_of(entries: [(List<Size>, u8)]) -> XorMap {
-  var map = XorMap.new(1)
-  for (bits, value) in entries { expect put(edit map, bits, value) is not :contradictory(_) }
-  map
-}
-
-fn put(edit map: XorMap, bits: [Size], value: u8) -> Insertion {
-  map.insert(Bits.of(bits), [value])
-}
-
-fn holds(map: XorMap, id: Id, bits: [Size], value: u8) -> Bool {
-  map.entry(id) is some(entry) and entry.key.list() == bits and entry.value == [value]
-}
-
-fn cited(value: u8, sources: [Id]) -> Answer { Answer { value: [value], sources } }
-
-fn known(bit: Size, value: u8) -> KnownBit { KnownBit { bit, value: [value] } }
+import xormap { Bits, Id, Replacement, Retirement }
+import ./examples { cited, holds, known, map_of, put }
 
 fn made(id: Id, sources: [Id]) -> Replacement { Replacement { id, sources } }
 
