@@ -102,6 +102,13 @@ fn long_chain(length: Size) {
   })
 
   check(checked_answer(map, Bits.of([length - 1])).sources.size == length, "its end cites it all")
+
+  // Entry n links bit n to the next, so the bits above it are the ones that cite it.
+  timed("  correct its first link", () => {
+    :corrected(_, changed) = map.correct(0, [3]) else panic("expected a correction")
+    check(changed.size == length - 1, "every bit above the link is listed")
+    check(changed.all(each => each.value == [u8(2 + each.bit % 2)]), "they have their new values")
+  })
 }
 
 // Nearly every entry is redundant, and the oldest is removed to make room for each new one.
@@ -118,6 +125,14 @@ fn sliding_window(insertions: Size, window: Size) {
   check(map.size() == window and map.rank() == 64, "the window still determines every bit")
   check(map.known_bits().all(each => each.value.le64(0) == u64(1) << each.bit), "values are right")
   for bit in 0..64 { _ = checked_answer(map, Bits.of([bit])) }
+
+  timed("  refuse to correct each of them", () => {
+    for id in map.ids() {
+      :contradictory(conflict) =
+        map.correct(id, List.filled(8, u8(0))) else panic("expected a conflict")
+      check(not conflict.sources.has(id), "the conflict is with other entries")
+    }
+  })
 }
 
 // Every entry leaves, since each has some of the retired packets.

@@ -21,6 +21,9 @@ type Step =
   // The id may be present, removed or never given out.
   | remove_id(u8)
   | retire(Mask)
+  // Flips these bits of a present entry's value, which may be none of them.
+  | correct_present(u8, u16)
+  | correct_id(u8, u16)
 
 type Pair { map: XorMap = XorMap.new(2), facts: List<Fact> = [], stored: Int = 0 }
 
@@ -45,11 +48,11 @@ fn closure(facts: [Fact]) -> Map<Int, u16> {
 
 fn independent(facts: [Fact]) -> List<Fact> { facts.filter(fact => fact.is_independent) }
 
-// Returns the single bits that have a value after a change, and had none before.
-fn gained_bits(before: Map<Int, u16>, after: Map<Int, u16>) -> List<KnownBit> {
+// Returns the single bits that have a value after a change, and had another or none before.
+fn changed_bits(before: Map<Int, u16>, after: Map<Int, u16>) -> List<KnownBit> {
   var gained = List<KnownBit>()
   for index, bit in positions {
-    if after.get(1 << index) is some(value) and not before.has(1 << index) {
+    if after.get(1 << index) is some(value) and before.get(1 << index) != value {
       gained.push(KnownBit { bit, value: value.le_bytes() })
     }
   }
@@ -92,7 +95,7 @@ fn Pair.insert(edit self, mask: Int, value: u16) {
   if before.has(mask) {
     expect insertion == :redundant(id)
   } else {
-    expect insertion == :new(id, gained_bits(before, closure(@facts)))
+    expect insertion == :new(id, changed_bits(before, closure(@facts)))
   }
 }
 
@@ -101,6 +104,32 @@ fn Pair.add_fact(edit self, mask: Int, value: u16) -> Id {
   @stored += 1
   @facts.push(Fact { id, mask, value, is_independent: not closure(@facts).has(mask) })
   id
+}
+
+fn Pair.correct(edit self, id: Id, value: u16) {
+  before = @facts
+  answers = @answers()
+  correction = @map.correct(id, value.le_bytes())
+  at = before.find_where(each => each.id == id) else {
+    expect correction == :missing and @answers() == answers
+    return
+  }
+
+  fact = before[at]
+  if closure(before.filter(each => each.id != id)).get(fact.mask) is some(implied)
+      and implied != value {
+    :contradictory(conflict) = correction else panic("a contradiction was accepted")
+    var without = copy self
+    without.remove(id)
+    without.expect_answer(conflict, fact.mask, implied)
+    expect @answers() == answers
+    return
+  }
+
+  @facts[at].value = value
+  expect correction
+    == :corrected(fact.value.le_bytes(), changed_bits(closure(before), closure(@facts)))
+  expect @answers().map(answer => answer?.sources) == answers.map(answer => answer?.sources)
 }
 
 fn Pair.remove(edit self, id: Id) {
@@ -131,7 +160,7 @@ fn Mix.plus(self, fact: Fact) -> Mix {
 fn Pair.retire(edit self, retired: Int) {
   bits = bits_of(retired)
   before = @facts
-  known = gained_bits(Map(), closure(before)).filter(each => bits.has(each.bit))
+  known = changed_bits(Map(), closure(before)).filter(each => bits.has(each.bit))
   leaving = before.filter(fact => (fact.mask & retired) != 0)
   for fact in leaving { @remove_fact(fact.id) }
 
@@ -177,10 +206,11 @@ fn Pair.expect_agreement(self) {
     if answer is some(found) { @expect_answer(found, mask, values[mask]) }
   }
 
-  expect @map.known_bits() == gained_bits(Map(), values)
+  expect @map.known_bits() == changed_bits(Map(), values)
   expect 1 << @map.rank() == values.size and @map.rank() == independent(@facts).size
   expect @map.size() == @facts.size and @map.ids() == @facts.map(fact => fact.id)
   for fact in @facts {
+    expect values[fact.mask] == fact.value
     expect @map.entry(fact.id) is some(entry)
       and entry.key.list() == bits_of(fact.mask).list()
       and entry.value == fact.value.le_bytes()
@@ -194,6 +224,11 @@ fn Pair.run(edit self, step: Step) {
     :remove_present(pick) => if not @facts.is_empty() { @remove(@facts[pick % @facts.size].id) }
     :remove_id(number) => @remove(Id(number))
     :retire(mask) => @retire(mask)
+    :correct_present(pick, flipped) => if not @facts.is_empty() {
+      fact = @facts[pick % @facts.size]
+      @correct(fact.id, fact.value ^ flipped)
+    }
+    :correct_id(number, value) => @correct(Id(number), value)
   }
 
   @expect_agreement()
@@ -232,5 +267,23 @@ test "it still agrees after many retirements" {
     } else {
       pair.run(:agree(rng.below(key_count), u16.wrap(rng.next())))
     }
+  }
+}
+
+// In a small map most corrections are made, and in a larger one most are contradictory.
+test "it still agrees after many corrections" {
+  usual_size = each(3, 5, 8)
+  var pair = Pair {}, rng = random.new(usual_size)
+  for _ in 0..400 {
+    if rng.chance(0.05) {
+      pair.run(:retire(1 << rng.below(5)))
+    } else if rng.below(2 * usual_size) < pair.facts.size {
+      pair.run(:remove_present(u8.wrap(rng.next())))
+    } else {
+      pair.run(:agree(rng.below(key_count), u16.wrap(rng.next())))
+    }
+
+    flipped = if rng.chance(0.1) { u16(0) } else { u16(1) << rng.below(16) }
+    pair.run(:correct_present(u8.wrap(rng.next()), flipped))
   }
 }

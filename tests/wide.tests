@@ -113,6 +113,25 @@ fn Pair.add_fact(edit self, key: Mask, value: u64) -> Id {
   id
 }
 
+// Returns whether the correction was made.
+fn Pair.correct(edit self, at: Size, value: u64) -> Bool {
+  fact = @facts[at]
+  correction = @map.correct(fact.id, value.le_bytes())
+  var without = copy self
+  without.remove_fact(fact.id)
+  if without.solver.get(fact.key) is some(answer) and answer.value != value.le_bytes() {
+    expect correction == :contradictory(answer)
+    return false
+  }
+
+  before = @solver.known_bits()
+  @facts[at].value = value
+  @solver = Solver.of(@facts)
+  changed = @solver.known_bits().filter(each => not before.has(each))
+  expect correction == :corrected(fact.value.le_bytes(), changed)
+  true
+}
+
 fn Pair.remove(edit self, at: Size) {
   fact = @facts[at]
   expect @map.remove(fact.id) is some(entry) and entry.value == fact.value.le_bytes()
@@ -232,4 +251,28 @@ test "it agrees when a few bits or many are retired from a map that's nearly ful
     pair.retire(retired)
     pair.expect_agreement(old_keys + pair.facts.map(fact => fact.key))
   }
+}
+
+// Each redundant entry involves only a few others, so some corrections are made and some refused.
+test "it agrees when each entry of a map that's full is corrected" {
+  set_time_limit(120s)
+  bits = each(2, 4, width)
+  var pair = Pair {}, rng = random.new(each(1, 2))
+  while pair.map.rank() < width {
+    (key, value) = any_entry(edit rng, bits)
+    pair.insert(key, value)
+  }
+
+  for _ in 0..30 {
+    (key, value) = pair.implied_entry(edit rng)
+    pair.insert(key, value)
+  }
+
+  var made_count = 0
+  for at in 0..pair.facts.size {
+    if pair.correct(at, rng.next()) { made_count += 1 }
+    pair.expect_agreement([pair.facts[at].key, pair.implied_entry(edit rng).0])
+  }
+
+  expect 64 < made_count < width
 }
