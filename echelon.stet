@@ -83,6 +83,12 @@ pub fn Echelon.solved_bits(self) -> List<Size> {
 
 // Returns just those whose combination has this slot's entry in it.
 pub fn Echelon.solved_bits_citing(self, slot: Size) -> List<Size> {
+  claim every bit: Size {
+    result.has(bit) == (solves(@rows, bit) and @rows[bit].slots.has(slot))
+  }
+
+  claim are_distinct(result)
+
   @rows.filter_map((pivot, row) => {
     if row.slots.has(slot) and row.is_solved(pivot) { pivot } else { none }
   })
@@ -190,7 +196,17 @@ pub fn Echelon.substitute(edit self, slot: Size, others: BitSet, entry: ProofOnl
 
 // Records that a slot's entry has another value. This only matters to claims, and changes no row.
 pub fn Echelon.revalue(edit self, slot: Size, entry: ProofOnly<Entry>) {
+  proved require slot < sums.slot_limit
+    and @held.has(slot)
+    and identical(@held[slot].key, entry.key)
+  claim identical(@held, (old @held).with_entry(slot, entry)) and identical(@rows, old @rows)
+
   @held = proof_only(@held.with_entry(slot, entry))
+  prove every _, row in @rows { row.is_sum(@held) } by {
+    sums.sum_differs_at(old @held, members(row.slots), @held, members(row.slots), slot)
+  }
+
+  proof same_key_tells_apart(@rows, old @held, slot, entry)
 }
 
 // Makes a set of slots combine to what it did before this slot's entry was substituted.

@@ -1,6 +1,6 @@
 // Laws about the whole map, and about several calls, which are stated on a function that makes
 // them. This file is only here for its proofs, and the package's users can't import it.
-import ./xormap { Answer, Bits, Entry, Id, Insertion, XorMap, is_ascending }
+import ./xormap { Answer, Bits, Correction, Entry, Id, Insertion, XorMap, is_ascending }
 
 // The entries that `rank` counts really are independent: no combination of them cancels out. By the
 // claims of `get`, they also give every key that all the entries do.
@@ -65,6 +65,45 @@ pub fn remove_then_get(edit map: XorMap, id: Id, key: Bits, others: [Id], value:
   _ = map.remove(id)
   proof xormap.others_are_unaffected(map, old map, id, others)
   map.get(key)
+}
+
+// Whether or not a correction is made, the same keys have answers, and cite the same entries. If it
+// is, a single bit is listed just when its answer has changed, and with the value that it now has.
+pub fn get_around_correct(
+  edit map: XorMap,
+  id: Id,
+  value: [u8],
+  key: Bits,
+) -> (Answer?, Correction, Answer?) {
+  claim fails == (value.size != old map.value_size)
+  claim if succeeds {
+    result.0 == (old map).get(key) and result.2?.sources == result.0?.sources
+  }
+
+  claim if succeeds and result.1 is :corrected(_, changed) {
+    every bit: Size {
+      if xormap.is_only(key, bit) {
+        xormap.lists_bit(changed, bit) == (result.2?.value != result.0?.value)
+      }
+    }
+  }
+
+  claim if succeeds and result.1 is :corrected(_, changed) {
+    every each in changed {
+      if xormap.is_only(key, each.bit) { result.2?.value == each.value }
+    }
+  }
+
+  first = map.get(key)
+  correction = map.correct(id, value)
+  second = map.get(key)
+  proof if correction is :corrected(_, changed) {
+    xormap.citations_stay(map, old map, id, value, key, second, first)
+    xormap.listed_values_are_answers(map, key, second, changed)
+    xormap.changed_answers_are_listed(map, old map, key, second, first, changed)
+  }
+
+  (first, correction, second)
 }
 
 // Retiring forgets the retired bits and nothing else.

@@ -8,7 +8,13 @@ pub module
 
 must only panic explicitly
 
-part proofs/entries, proofs/complete, proofs/basis, proofs/retiring, proofs/forgetting
+part proofs/entries
+part proofs/complete
+part proofs/basis
+part proofs/retiring
+part proofs/dropping
+part proofs/forgetting
+part proofs/correcting
 
 import bitset { BitSet }
 import ./echelon { Echelon, Row, are_distinct }
@@ -285,37 +291,94 @@ fn ids_have_run_out(stored_count: Size) -> never {
 
 // Gives an entry another value, unless that contradicts the other entries. It keeps its id and key.
 pub fn XorMap.correct(edit self, id: Id, value: [u8]) -> Correction fails WrongValueSize {
+  claim never panics
+  claim terminates
+  claim fails == (value.size != old @value_size)
+  claim if fails { identical(self, old self) }
+  claim if succeeds {
+    match result {
+      :corrected(old_value, _) => (old self).entry(id) is some(was)
+        and was.value == old_value
+        and @has_corrected(old self, id, value)
+        and (value == old_value or not (old self).follows_from_others(id))
+      :missing => identical(self, old self) and @entry(id) is none
+      :contradictory(conflict) => identical(self, old self)
+        and @entry(id) is some(kept)
+        and @combines_to(conflict.sources, kept.key, conflict.value)
+        and is_ascending(conflict.sources)
+        and not conflict.sources.has(id)
+        and conflict.value != value
+    }
+  }
+
+  claim if succeeds and (old self).entry(id)?.value == value {
+    result is :corrected(_, changed) and changed.size == 0 and identical(self, old self)
+  }
+
+  // Exactly the known bits whose values have changed are listed, with their new values.
+  claim if succeeds and result is :corrected(_, changed) {
+    @are_right(changed) and @lists_changes(old self, changed)
+  }
+
   if value.size != @value_size {
     fail WrongValueSize { expected: @value_size, actual: value.size }
   }
 
   entry = @entries.get(id) else return :missing
   if entry.value == value { return :corrected(value, []) }
-  if @spares.get(id) is some(slots) { return :contradictory(@answer(slots)) }
+  if @spares.get(id) is some(slots) {
+    conflict = @answer(slots)
+    proof own_value_is_implied(self, id, conflict)
+    return :contradictory(conflict)
+  }
 
   slot = @basis.find(id) else panic("an entry that isn't a spare has a slot")
   if newest_spare_using(@spares, slot) is some(heir) {
-    return :contradictory(@answer_through(heir, slot))
+    conflict = @answer_through(heir, slot)
+    proof own_value_is_implied(self, id, conflict)
+    return :contradictory(conflict)
   }
 
+  proof unused_slot_is_alone(self, id, slot)
   old_value = @replace_value(id, slot, value)
-  :corrected(old_value, @known(@echelon.solved_bits_citing(slot)))
+  changed = @known(@echelon.solved_bits_citing(slot))
+  proof citing_bits_change(self, old self, id, slot, value, changed)
+  :corrected(old_value, changed)
 }
 
 // Returns what a spare that uses the slot, and its other slots, give for the slot's own key.
 fn XorMap.answer_through(self, spare: Id, slot: Size) -> Answer {
+  proved require @spares.has(spare) and @spares[spare].has(slot) and slot < @basis.size
+  claim @basis[slot] is some(id)
+    and @combines_to(result.sources, @entries[id].key, result.value)
+    and not result.sources.has(id)
+  claim is_ascending(result.sources)
+
   var others = copy @spares[spare]
   others.remove(slot)
+  proof heir_can_replace(@entries[spare], @spares[spare], others, @echelon.held, slot)
   var sources = @answer(others).sources
+  proof joined_ids_combine(@entries, sources, [spare])
+  proof all_ascend(sources)
   sources.push(spare)
+  proof distinct_ids_ascend(sources)
   sources.sort()
   Answer { value: @combine_values(sources), sources }
 }
 
 // Returns the old value. Elimination only involves keys, so none of it has to be done again.
 fn XorMap.replace_value(edit self, id: Id, slot: Size, value: [u8]) -> List<u8> {
+  proved require slot < @basis.size and @basis[slot] == id and value.size == @value_size
+  proved require every _, slots in @spares { not slots.has(slot) }
+  claim result == (old @entries)[id].value and @has_corrected(old self, id, value)
+  claim identical(@basis, old @basis) and identical(@echelon.rows, old @echelon.rows)
+
   old_value = replace(edit @entries[id].value, value)
   @echelon.revalue(slot, proof_only(@entries[id]))
+  prove every spare, slots in @spares { is_sum_of(@entries[spare], slots, @echelon.held) } by {
+    other_slot_keeps_spare(@entries[spare], slots, old @echelon.held, @echelon.held, slot)
+  }
+
   old_value
 }
 
@@ -445,16 +508,22 @@ fn XorMap.mixes_without(self, bits: Bits, leaving: [Id]) -> List<Mix> {
   for at in 0..leaving.size {
     // `parts` has the retired bits of each entry that's older than this one.
     invariant parts.has_parts(self, bits, leaving[..at])
+
+    // `earlier` has the key of each mix so far.
+    invariant earlier.has_keys(self, mixes.map(mix => mix.sources))
     invariant @are_all_recipes(bits, leaving[..at], mixes.map(mix => mix.sources))
     invariant every mix in mixes { @combines_to(mix.sources, mix.entry.key, mix.entry.value) }
 
     sources = @next_recipe(edit parts, bits, leaving, at) else continue
     key = @combine_keys(sources)
 
-    // `earlier` has the key of each mix so far. It always answers for a key with no bits.
-    if earlier.get(key) is not none { continue }
-    _ = earlier.add_quietly(Entry { key, value: [] })
+    spec recipes = mixes.map(mix => mix.sources)
+    spec recipe = sources
+    proof recipes_come_before(self, bits, leaving, at, recipes)
+    if not @add_if_new(edit earlier, key, proof_only(recipes), proof_only(sources)) { continue }
+    proof kept_recipe_joins(self, bits, leaving, at, recipes, sources)
     mixes.push(Mix { entry: Entry { key, value: @combine_values(sources) }, sources })
+    prove mixes.map(mix => mix.sources) == recipes + [recipe]
   }
 
   mixes
@@ -490,6 +559,29 @@ fn XorMap.next_recipe(self, edit parts: XorMap, bits: Bits, leaving: [Id], at: S
   var sources = numbers.map(number => leaving[Int(number)])
   sources.push(leaving[at])
   sources
+}
+
+// Adds a mix's key to those of the earlier mixes, or returns false if they combine to it, as they
+// always do to a key with no bits.
+fn XorMap.add_if_new(
+  self,
+  edit earlier: XorMap,
+  key: Bits,
+  recipes: ProofOnly<List<List<Id>>>,
+  recipe: ProofOnly<List<Id>>,
+) -> Bool {
+  proved require earlier.has_keys(self, recipes) and @gives_key(recipe, key)
+  proved require every each in recipes { newest(each) < newest(recipe) }
+  claim never panics except [ids_have_run_out]
+  claim terminates
+  claim result == not @is_surplus(recipes, recipe)
+  claim earlier.has_keys(self, if result { recipes + [recipe] } else { recipes })
+
+  found = earlier.get(key)
+  proof answer_shows_surplus(self, earlier, recipes, recipe, key, found)
+  if found is not none { return false }
+  _ = earlier.add_quietly(Entry { key, value: [] })
+  true
 }
 
 internal fn XorMap.remove_all(edit self, ids: [Id]) {
@@ -578,6 +670,7 @@ fn XorMap.answer(self, slots: BitSet) -> Answer {
 
   claim values_combine_to(@entries, result.sources, result.value)
   claim is_ascending(result.sources) and @are_independent(result.sources)
+  claim every id in result.sources { @basis.find(id) is some(slot) and slots.has(slot) }
 
   cited = slots.list()
   var sources = cited.map(slot => @basis[slot] else panic("a cited slot is occupied"))
@@ -702,6 +795,38 @@ pub spec fn XorMap.keeps_all_but(self, before: XorMap, id: Id) -> Bool {
   }
 }
 
+// This entry has the value, and the key that it had. No other entry, nor the next id, has changed,
+// and the same entries are independent.
+pub spec fn XorMap.has_corrected(self, before: XorMap, id: Id, value: [u8]) -> Bool {
+  before.entries.get(id) is some(was)
+    and @entries.get(id) is some(entry)
+    and identical(entry.key, was.key)
+    and entry.value == value
+    and @keeps_all_but(before, id)
+    and @stored_count == before.stored_count
+    and every each: Id { @is_independent(each) == before.is_independent(each) }
+}
+
+// Some other entries combine to this one's key.
+pub spec fn XorMap.follows_from_others(self, id: Id) -> Bool {
+  opaque
+  @entries.get(id) is some(entry)
+    and any others: Chosen { @gives_key(others.ids, entry.key) and not others.ids.has(id) }
+}
+
+// A bit that was known is listed just if the entries that gave its value no longer give that.
+pub spec fn XorMap.lists_changes(self, before: XorMap, changed: [KnownBit]) -> Bool {
+  every bit: Size {
+    every ids: [Id] {
+      every value: [u8] {
+        if before.gives_bit(ids, bit, value) {
+          lists_bit(changed, bit) == not @gives_bit(ids, bit, value)
+        }
+      }
+    }
+  }
+}
+
 // Whether the entry is in the independent set, as opposed to being redundant or absent. That the
 // set deserves its name is a law in proved.stet.
 pub spec fn XorMap.is_independent(self, id: Id) -> Bool { @basis.has(id) }
@@ -793,25 +918,44 @@ pub spec fn XorMap.is_recipe(self, bits: Bits, ids: [Id]) -> Bool {
     and @cancels(bits, ids)
 }
 
-pub spec fn XorMap.gives_no_bits(self, ids: [Id]) -> Bool {
-  every bit: Int { not combined_bit(@entries, ids, :key_bit(bit)) }
+// Like `Chosen`, for any number of recipes.
+pub spec data ChosenRecipes { recipes: List<List<Id>> }
+
+// A bit is in the exclusive-or of some recipes' replacements if an odd number of them have it.
+pub spec fn XorMap.mixed_bit(self, recipes: [List<Id>], bit: Int) -> Bool {
+  recipes.count(ids => combined_bit(@entries, ids, :key_bit(bit))) % 2 == 1
 }
 
-// The entry's replacement would have no bits.
-pub spec fn XorMap.is_dropped(self, bits: Bits, id: Id) -> Bool {
+// The chosen recipes are among these, come before this one, and combine to the same key as it does.
+pub spec fn XorMap.stand_for(self, chosen: ChosenRecipes, recipes: [List<Id>], ids: [Id]) -> Bool {
+  (every each in chosen.recipes { recipes.has(each) and newest(each) < newest(ids) })
+    and every bit: Int {
+      @mixed_bit(chosen.recipes, bit) == combined_bit(@entries, ids, :key_bit(bit))
+    }
+}
+
+// Earlier replacements combine to this recipe's key. If that has no bits, it takes none of them.
+pub spec fn XorMap.is_surplus(self, recipes: [List<Id>], ids: [Id]) -> Bool {
+  opaque
+  any chosen: ChosenRecipes { @stand_for(chosen, recipes, ids) }
+}
+
+pub spec fn XorMap.is_dropped(self, bits: Bits, recipes: [List<Id>], id: Id) -> Bool {
   any ids: [Id] {
-    @is_recipe(bits, ids) and ids.last() == id and @gives_no_bits(ids)
+    @is_recipe(bits, ids) and ids.last() == id and @is_surplus(recipes, ids)
   }
 }
 
 // There's a recipe for each of these entries that isn't a canceller or dropped, in the same order.
 pub spec fn XorMap.are_all_recipes(self, bits: Bits, leaving: [Id], recipes: [List<Id>]) -> Bool {
   (every ids in recipes {
-    @is_recipe(bits, ids) and not @gives_no_bits(ids) and leaving.has(newest(ids))
+    @is_recipe(bits, ids) and not @is_surplus(recipes, ids) and leaving.has(newest(ids))
   })
     and (every at in 1..recipes.size { newest(recipes[at - 1]) < newest(recipes[at]) })
     and every id in leaving {
-      @is_canceller(bits, id) or @is_dropped(bits, id) or any ids in recipes { newest(ids) == id }
+      @is_canceller(bits, id)
+        or @is_dropped(bits, recipes, id)
+        or any ids in recipes { newest(ids) == id }
     }
 }
 

@@ -60,6 +60,10 @@ proof fn older_ones_leave_a_bit(map: XorMap, bits: Bits, id: Id, older: Chosen) 
   claim not map.cancels(bits, older.ids + [id])
 }
 
+spec fn XorMap.gives_no_bits(self, ids: [Id]) -> Bool {
+  every bit: Int { not combined_bit(@entries, ids, :key_bit(bit)) }
+}
+
 // The newest one is listed an even number of times, or the older ones would have its retired bits.
 proof fn cancellers_cancel_altogether(map: XorMap, bits: Bits, ids: [Id]) {
   require map.are_cancellers(bits, ids), map.cancels(bits, ids)
@@ -100,7 +104,7 @@ spec fn XorMap.can_rewrite(self, before: XorMap, bits: Bits, ids: [Id]) -> Bool 
   any rewrite: Rewrite { @is_rewrite(before, bits, ids, rewrite) }
 }
 
-// `kept` is the recipe's replacement, or is empty if that was dropped.
+// `kept` is the recipe's replacement, or the earlier ones that it was dropped for.
 proof fn recipe_rewrites(map: XorMap, before: XorMap, bits: Bits, recipe: [Id], kept: [Id]) {
   require before.is_recipe(bits, recipe)
   require every id in kept { map.entries.has(id) and not before.entries.has(id) }
@@ -116,6 +120,29 @@ proof fn recipe_rewrites(map: XorMap, before: XorMap, bits: Bits, recipe: [Id], 
   prove map.is_rewrite(before, bits, [newest(recipe)], Rewrite { kept, cancellers })
 }
 
+proof fn surplus_rewrites(
+  map: XorMap,
+  before: XorMap,
+  bits: Bits,
+  retirement: Retirement,
+  recipe: [Id],
+) {
+  spec recipes = retirement.replacements.map(each => each.sources)
+
+  require map.has_replaced(before, retirement.removed, retirement.replacements)
+  require before.is_recipe(bits, recipe), before.is_surplus(recipes, recipe)
+
+  claim map.can_rewrite(before, bits, [newest(recipe)])
+
+  prove every chosen: ChosenRecipes {
+    if before.stand_for(chosen, recipes, recipe) { map.can_rewrite(before, bits, [newest(recipe)]) }
+  } by {
+    kept = chosen.recipes.map(each => retirement.replacements[recipes.find(each) else 0].id)
+    recipes_combine(before, map, chosen.recipes, kept)
+    recipe_rewrites(map, before, bits, recipe, kept)
+  }
+}
+
 proof fn entry_rewrites(map: XorMap, before: XorMap, bits: Bits, retirement: Retirement, id: Id) {
   require map.has_retired(before, bits, retirement), before.entries.has(id)
   claim map.can_rewrite(before, bits, [id])
@@ -127,13 +154,16 @@ proof fn entry_rewrites(map: XorMap, before: XorMap, bits: Bits, retirement: Ret
   } else if retirement.replacements.first_where(each => newest(each.sources) == id) is some(made) {
     recipe_rewrites(map, before, bits, made.sources, [made.id])
   } else {
-    prove before.is_dropped(bits, id)
+    recipes = retirement.replacements.map(each => each.sources)
+    prove before.is_dropped(bits, recipes, id)
     prove every recipe: [Id] {
-      if before.is_recipe(bits, recipe) and recipe.last() == id and before.gives_no_bits(recipe) {
+      if before.is_recipe(bits, recipe)
+          and recipe.last() == id
+          and before.is_surplus(recipes, recipe) {
         map.can_rewrite(before, bits, [id])
       }
     } by {
-      recipe_rewrites(map, before, bits, recipe, [])
+      surplus_rewrites(map, before, bits, retirement, recipe)
     }
   }
 }

@@ -96,6 +96,23 @@ proof fn replacing_tells_apart(
   }
 }
 
+// Pivots are bits of keys, so a value makes no difference.
+proof fn same_key_tells_apart(rows: Map<Size, Row>, held: Held, slot: Size, entry: Entry) {
+  spec new_held = held.with_entry(slot, entry)
+
+  require pivots_tell_apart(rows, held), slot < sums.slot_limit
+  require held.has(slot), identical(held[slot].key, entry.key)
+
+  claim pivots_tell_apart(rows, new_held)
+
+  prove every picks: SpecSet<Int> {
+    if has_no_pivot(rows, new_held, picks) { sums.picks_nothing(new_held, picks) }
+  } by {
+    sums.sum_differs_at(held, picks, new_held, picks, slot)
+    no_pivot_no_entry(rows, held, picks)
+  }
+}
+
 // The only combination whose one pivot was the dropped row's is that row, which needs the slot.
 proof fn dropping_tells_apart(
   rows: Map<Size, Row>,

@@ -1,0 +1,268 @@
+// Shows when a correction is contradictory, and which answers it changes when it isn't.
+part of xormap
+
+// Any entries that give an entry's key also give its value.
+proof fn own_value_is_implied(map: XorMap, id: Id, answer: Answer) {
+  require map.entries.has(id), map.combines_to(answer.sources, map.entries[id].key, answer.value)
+  claim answer.value == map.entries[id].value
+
+  entry = map.entries[id]
+  prove map.combines_to([id], entry.key, entry.value)
+  same_key_same_value(map, [id], answer.sources, entry.key)
+  one_value(map, [id], entry.key, entry.value, answer.value)
+}
+
+// The entry is independent, and no spare uses its slot.
+spec fn XorMap.has_unused_slot(self, id: Id, slot: Size) -> Bool {
+  slot < @basis.size and @basis[slot] == id and every _, slots in @spares { not slots.has(slot) }
+}
+
+proof fn only_its_entry_picks_slot(map: XorMap, id: Id, slot: Size, ids: [Id]) {
+  require slot < map.basis.size, map.basis[slot] == id
+  require map.has_unused_slot(id, slot) or map.are_independent(ids)
+  decreases ids.size
+  claim map.slots_for_all(ids).has(slot) == (ids.count_of(id) % 2 == 1)
+
+  if ids.size > 0 {
+    only_its_entry_picks_slot(map, id, slot, ids[..ids.size - 1])
+  }
+}
+
+proof fn unused_slot_is_alone(map: XorMap, id: Id, slot: Size) {
+  require map.has_unused_slot(id, slot)
+  claim not map.follows_from_others(id)
+
+  prove every others: Chosen {
+    if map.gives_key(others.ids, map.entries[id].key) { others.ids.has(id) }
+  } by {
+    slots_give_entries(map, others.ids)
+    slots_give_entry(map, id)
+    echelon.same_pivots_same_sum(
+      map.echelon.rows,
+      map.echelon.held,
+      map.slots_for_all(others.ids),
+      map.slots_for(id),
+    )
+    only_its_entry_picks_slot(map, id, slot, others.ids)
+  }
+}
+
+// A combination changes as the corrected entry does, if it has that an odd number of times.
+proof fn correction_carries(map: XorMap, before: XorMap, id: Id, ids: [Id]) {
+  require map.keeps_all_but(before, id), map.entries.has(id), before.entries.has(id)
+
+  spec entry = map.entries[id]
+  spec was = before.entries[id]
+
+  decreases ids.size
+
+  claim every place: Place {
+    (combined_bit(map.entries, ids, place) != combined_bit(before.entries, ids, place))
+      == (ids.count_of(id) % 2 == 1
+        and has_bit(entry.key, entry.value, place) != has_bit(was.key, was.value, place))
+  }
+
+  if ids.size > 0 { correction_carries(map, before, id, ids[..ids.size - 1]) }
+}
+
+// Any entries that give a single bit pick the same slots as its row.
+proof fn bit_picks_its_row(map: XorMap, ids: [Id], bit: Size, value: [u8], slot: Size) {
+  require map.gives_bit(ids, bit, value), map.echelon.held.has(slot)
+  claim map.knows_bit(bit)
+  claim map.slots_for_all(ids).has(slot) == map.echelon.rows[bit].slots.has(slot)
+
+  rows = map.echelon.rows
+  slots_give_entries(map, ids)
+  if rows.get(bit) is some(row) {
+    echelon.same_pivots_same_sum(rows, map.echelon.held, map.slots_for_all(ids), members(row.slots))
+  } else {
+    // They would have no pivot, and so no bit at all.
+    echelon.no_pivot_no_entry(rows, map.echelon.held, map.slots_for_all(ids))
+    sums.sum_of_nothing(map.echelon.held, map.slots_for_all(ids))
+  }
+}
+
+proof fn odd_count_changes_bit(
+  map: XorMap,
+  before: XorMap,
+  id: Id,
+  new_value: [u8],
+  ids: [Id],
+  bit: Size,
+  value: [u8],
+) {
+  require map.has_corrected(before, id, new_value), before.entries[id].value != new_value
+  require before.gives_bit(ids, bit, value)
+  claim map.gives_bit(ids, bit, value) == (ids.count_of(id) % 2 == 0)
+
+  correction_carries(map, before, id, ids)
+  was = before.entries[id]
+  if ids.count_of(id) % 2 == 1 and map.gives_bit(ids, bit, value) {
+    // Then the entry's two values would have the same bits.
+    prove before.combines_to([id], was.key, was.value)
+    prove before.combines_to([id], was.key, new_value)
+    one_value(before, [id], was.key, was.value, new_value)
+  }
+}
+
+proof fn citing_bits_change(
+  map: XorMap,
+  before: XorMap,
+  id: Id,
+  slot: Size,
+  new_value: [u8],
+  changed: [KnownBit],
+) {
+  require before.has_unused_slot(id, slot)
+  require map.has_corrected(before, id, new_value), before.entries[id].value != new_value
+  require every bit: Size {
+    lists_bit(changed, bit) == (before.knows_bit(bit) and before.echelon.rows[bit].slots.has(slot))
+  }
+
+  claim map.lists_changes(before, changed)
+
+  prove every bit: Size {
+    every ids: [Id] {
+      every value: [u8] {
+        if before.gives_bit(ids, bit, value) {
+          lists_bit(changed, bit) == not map.gives_bit(ids, bit, value)
+        }
+      }
+    }
+  } by {
+    bit_picks_its_row(before, ids, bit, value, slot)
+    only_its_entry_picks_slot(before, id, slot, ids)
+    odd_count_changes_bit(map, before, id, new_value, ids, bit, value)
+  }
+}
+
+proof fn ascending_lists_once(ids: [Id], id: Id) {
+  require is_ascending(ids)
+  decreases ids.size
+  claim ids.count_of(id) == if ids.has(id) { 1 } else { 0 }
+
+  all_ascend(ids)
+  if ids.size > 0 { ascending_lists_once(ids[..ids.size - 1], id) }
+}
+
+proof fn same_members_same_order(a: [Id], b: [Id]) {
+  require is_ascending(a), is_ascending(b), every id: Id { a.has(id) == b.has(id) }
+  decreases a.size
+  claim a == b
+
+  all_ascend(a)
+  all_ascend(b)
+  if a.size > 0 { prove b.has(a[a.size - 1]) }
+  if b.size > 0 { prove a.has(b[b.size - 1]) }
+  if a.size > 0 and b.size > 0 {
+    prove a[a.size - 1] == b[b.size - 1]
+    prove every id: Id {
+      a[..a.size - 1].has(id) == (a.has(id) and id != a[a.size - 1])
+    }
+
+    prove every id: Id {
+      b[..b.size - 1].has(id) == (b.has(id) and id != b[b.size - 1])
+    }
+
+    same_members_same_order(a[..a.size - 1], b[..b.size - 1])
+  }
+}
+
+spec fn XorMap.is_citation(self, ids: [Id], key: Bits) -> Bool {
+  @gives_key(ids, key) and is_ascending(ids) and @are_independent(ids)
+}
+
+// Only one combination of the independent entries gives a key.
+proof fn one_citation(map: XorMap, a: [Id], b: [Id], key: Bits) {
+  require map.is_citation(a, key), map.is_citation(b, key)
+  claim a == b
+
+  slots_give_entries(map, a)
+  slots_give_entries(map, b)
+  echelon.same_pivots_same_sum(
+    map.echelon.rows,
+    map.echelon.held,
+    map.slots_for_all(a),
+    map.slots_for_all(b),
+  )
+  prove every id: Id { a.has(id) == b.has(id) } by {
+    if map.basis.find(id) is some(slot) {
+      only_its_entry_picks_slot(map, id, slot, a)
+      only_its_entry_picks_slot(map, id, slot, b)
+      ascending_lists_once(a, id)
+      ascending_lists_once(b, id)
+    }
+  }
+
+  same_members_same_order(a, b)
+}
+
+internal proof fn citations_stay(
+  map: XorMap,
+  before: XorMap,
+  id: Id,
+  value: [u8],
+  key: Bits,
+  found: Answer?,
+  found_before: Answer?,
+) {
+  require map.has_corrected(before, id, value)
+  require map.is_answer(key, found), before.is_answer(key, found_before)
+  require if found is some(answer) { map.is_citation(answer.sources, key) }
+  require if found_before is some(answer) { before.is_citation(answer.sources, key) }
+  claim found?.sources == found_before?.sources
+
+  if found_before is some(earlier) {
+    correction_carries(map, before, id, earlier.sources)
+    prove map.gives_key(earlier.sources, key)
+    if found is some(answer) { one_citation(map, answer.sources, earlier.sources, key) }
+  } else if found is some(answer) {
+    correction_carries(map, before, id, answer.sources)
+    prove before.gives_key(answer.sources, key)
+  }
+}
+
+internal proof fn listed_values_are_answers(
+  map: XorMap,
+  key: Bits,
+  found: Answer?,
+  known: [KnownBit],
+) {
+  require map.is_answer(key, found), map.are_right(known)
+  claim every each in known {
+    if is_only(key, each.bit) { found?.value == each.value }
+  } by {
+    prove every ids: [Id] {
+      if map.gives_bit(ids, each.bit, each.value) { found?.value == each.value }
+    } by {
+      prove map.gives_key(ids, key)
+      if found is some(answer) { one_value(map, ids, key, answer.value, each.value) }
+    }
+  }
+}
+
+internal proof fn changed_answers_are_listed(
+  map: XorMap,
+  before: XorMap,
+  key: Bits,
+  found: Answer?,
+  found_before: Answer?,
+  changed: [KnownBit],
+) {
+  require map.is_answer(key, found), before.is_answer(key, found_before)
+  require found?.sources == found_before?.sources
+  require map.are_right(changed), map.lists_changes(before, changed)
+  claim every bit: Size {
+    if is_only(key, bit) {
+      lists_bit(changed, bit) == (found?.value != found_before?.value)
+    }
+  } by {
+    listed_values_are_answers(map, key, found, changed)
+    if found is some(answer) and found_before is some(earlier) {
+      prove before.gives_bit(earlier.sources, bit, earlier.value)
+      if map.gives_bit(earlier.sources, bit, earlier.value) {
+        one_value(map, earlier.sources, key, answer.value, earlier.value)
+      }
+    }
+  }
+}
