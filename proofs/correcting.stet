@@ -7,7 +7,6 @@ proof fn own_value_is_implied(map: XorMap, id: Id, answer: Answer) {
   claim answer.value == map.entries[id].value
 
   entry = map.entries[id]
-  prove map.combines_to([id], entry.key, entry.value)
   same_key_same_value(map, [id], answer.sources, entry.key)
   one_value(map, [id], entry.key, entry.value, answer.value)
 }
@@ -141,7 +140,6 @@ proof fn ascending_lists_once(ids: [Id], id: Id) {
   decreases ids.size
   claim ids.count_of(id) == if ids.has(id) { 1 } else { 0 }
 
-  all_ascend(ids)
   if ids.size > 0 { ascending_lists_once(ids[..ids.size - 1], id) }
 }
 
@@ -151,21 +149,7 @@ proof fn same_members_same_order(a: [Id], b: [Id]) {
   claim a == b
 
   all_ascend(a)
-  all_ascend(b)
-  if a.size > 0 { prove b.has(a[a.size - 1]) }
-  if b.size > 0 { prove a.has(b[b.size - 1]) }
-  if a.size > 0 and b.size > 0 {
-    prove a[a.size - 1] == b[b.size - 1]
-    prove every id: Id {
-      a[..a.size - 1].has(id) == (a.has(id) and id != a[a.size - 1])
-    }
-
-    prove every id: Id {
-      b[..b.size - 1].has(id) == (b.has(id) and id != b[b.size - 1])
-    }
-
-    same_members_same_order(a[..a.size - 1], b[..b.size - 1])
-  }
+  if a.size > 0 and b.size > 0 { same_members_same_order(a[..a.size - 1], b[..b.size - 1]) }
 }
 
 spec fn XorMap.is_citation(self, ids: [Id], key: Bits) -> Bool {
@@ -189,6 +173,8 @@ proof fn one_citation(map: XorMap, a: [Id], b: [Id], key: Bits) {
     if map.basis.find(id) is some(slot) {
       only_its_entry_picks_slot(map, id, slot, a)
       only_its_entry_picks_slot(map, id, slot, b)
+
+      // They pick the same slots, and neither lists an entry twice.
       ascending_lists_once(a, id)
       ascending_lists_once(b, id)
     }
@@ -218,7 +204,6 @@ internal proof fn citations_stay(
     if found is some(answer) { one_citation(map, answer.sources, earlier.sources, key) }
   } else if found is some(answer) {
     correction_carries(map, before, id, answer.sources)
-    prove before.gives_key(answer.sources, key)
   }
 }
 
@@ -235,7 +220,6 @@ internal proof fn listed_values_are_answers(
     prove every ids: [Id] {
       if map.gives_bit(ids, each.bit, each.value) { found?.value == each.value }
     } by {
-      prove map.gives_key(ids, key)
       if found is some(answer) { one_value(map, ids, key, answer.value, each.value) }
     }
   }
@@ -257,9 +241,7 @@ internal proof fn changed_answers_are_listed(
       lists_bit(changed, bit) == (found?.value != found_before?.value)
     }
   } by {
-    listed_values_are_answers(map, key, found, changed)
     if found is some(answer) and found_before is some(earlier) {
-      prove before.gives_bit(earlier.sources, bit, earlier.value)
       if map.gives_bit(earlier.sources, bit, earlier.value) {
         one_value(map, earlier.sources, key, answer.value, earlier.value)
       }

@@ -26,16 +26,6 @@ proof fn recipes_combine(whole: XorMap, map: XorMap, recipes: [List<Id>], ids: [
   }
 }
 
-proof fn chosen_recipes_make_surplus(
-  map: XorMap,
-  chosen: ChosenRecipes,
-  recipes: [List<Id>],
-  recipe: [Id],
-) {
-  require map.stand_for(chosen, recipes, recipe)
-  claim map.is_surplus(recipes, recipe)
-}
-
 proof fn answer_shows_surplus(
   whole: XorMap,
   earlier: XorMap,
@@ -51,7 +41,6 @@ proof fn answer_shows_surplus(
   if found is some(answer) {
     cited = answer.sources.map(number => recipes[Int(number)])
     recipes_combine(whole, earlier, cited, answer.sources)
-    chosen_recipes_make_surplus(whole, ChosenRecipes { recipes: cited }, recipes, recipe)
   } else {
     prove every chosen: ChosenRecipes { not whole.stand_for(chosen, recipes, recipe) } by {
       if whole.stand_for(chosen, recipes, recipe) {
@@ -73,18 +62,12 @@ proof fn recipes_come_before(
   require is_ascending(leaving), at < leaving.size
   require map.are_all_recipes(bits, leaving[..at], recipes)
   claim every each in recipes { newest(each) < leaving[at] }
-
-  all_ascend(leaving)
 }
 
 // Whether a recipe is surplus doesn't depend on those that come after it.
 proof fn later_recipe_is_no_help(map: XorMap, recipes: [List<Id>], later: List<Id>, recipe: [Id]) {
   require newest(recipe) <= newest(later)
   claim map.is_surplus(recipes + [later], recipe) == map.is_surplus(recipes, recipe)
-
-  prove every chosen: ChosenRecipes {
-    map.stand_for(chosen, recipes + [later], recipe) == map.stand_for(chosen, recipes, recipe)
-  }
 }
 
 proof fn kept_recipe_joins(
@@ -102,7 +85,6 @@ proof fn kept_recipe_joins(
   claim map.are_all_recipes(bits, leaving[..at + 1], recipes + [recipe])
 
   all_ascend(leaving)
-  recipes_come_before(map, bits, leaving, at, recipes)
   prove every ids in recipes + [recipe] { not map.is_surplus(recipes + [recipe], ids) } by {
     later_recipe_is_no_help(map, recipes, recipe, ids)
   }
@@ -111,8 +93,6 @@ proof fn kept_recipe_joins(
     if newest(ids) <= newest(recipe) and map.is_surplus(recipes, ids) {
       map.is_surplus(recipes + [recipe], ids)
     }
-  } by {
-    later_recipe_is_no_help(map, recipes, recipe, ids)
   }
 
   prove every id in leaving[..at] {

@@ -109,7 +109,6 @@ proof fn same_key_tells_apart(rows: Map<Size, Row>, held: Held, slot: Size, entr
     if has_no_pivot(rows, new_held, picks) { sums.picks_nothing(new_held, picks) }
   } by {
     sums.sum_differs_at(held, picks, new_held, picks, slot)
-    no_pivot_no_entry(rows, held, picks)
   }
 }
 
