@@ -46,10 +46,11 @@ Keys can be of any width. Entries get the ids 0, 1, 2 and so on, and an id is ne
 | `XorMap.new(value_size)` | Makes an empty map whose values all have that many bytes. With 0, answers are just their sources. |
 | `insert(key, value)` | Returns one of the three cases below. It fails with `WrongValueSize` if the value has another size. |
 | `get(key)` | Returns the implied `value` and its `sources`, oldest first, or none if no entries combine to the key. |
+| `correct(id, value)` | Gives an entry another value, in place. See below. |
 | `remove(id)` | Takes an entry out and returns it, or returns none if it isn't there. |
 | `retire(bits)` | Forgets these bits and nothing else, so that their positions can be reused. See below. |
 | `known_bits()` | Lists every single bit that's known, with its value. |
-| `entry(id)`, `ids()` | Return an entry as it was inserted, and the ids of all of them, oldest first. |
+| `entry(id)`, `ids()` | Return an entry as it was inserted or last corrected, and the ids of all of them, oldest first. |
 | `size()`, `rank()` | Count all the entries, and the independent ones. |
 
 | An insertion is | If the key had | And then |
@@ -57,6 +58,56 @@ Keys can be of any width. Entries get the ids 0, 1, 2 and so on, and an id is ne
 | `:new(id, known)` | no answer | It's stored. `known` has the single bits that have just become known, in ascending order. |
 | `:redundant(id)` | the same value | It's stored, and can stand in for an entry that's removed later. |
 | `:contradictory(conflict)` | another value | Nothing changes. `conflict` has that other value, and one combination of entries that gives it. |
+
+## Correcting an entry
+`correct(id, value)` gives an entry another value. The entry keeps its id, its key and its age, and no
+id is used up. The same keys have answers and cite the same entries, and those that cite this one
+follow its new value. A replacement can be corrected like any other entry.
+
+The call fails with `WrongValueSize` if the value has another size, whatever the id. Otherwise it
+returns one of these cases. A correction that isn't made changes nothing.
+
+| A correction is | If | And then |
+|-|-|-|
+| `:corrected(old_value, changed)` | no other entries combine to the entry's key, or it has this value already | `changed` has the known single bits whose values changed, in ascending order, with their new values. |
+| `:missing` | the id isn't in the map | |
+| `:contradictory(conflict)` | other entries combine to the entry's key, and so to its old value | `conflict` has that value, and one combination of other entries that gives it. |
+
+**An entry that others confirm can't be corrected,** since its key would then have two values. Remove
+the ones that are wrong too, and try again. There may be more than the one combination that's named.
+
+```stet
+import local/xormap { Bits, Id, XorMap }
+
+fn fix(edit map: XorMap, id: Id, value: u8) {
+  match map.correct(id, [value]) {
+    :corrected(old_value, changed) => {
+      Console.print("entry {id} was {old_value[0]}")
+      for each in changed { Console.print("bit {each.bit} is now {each.value[0]}") }
+    }
+    :missing => Console.print("there's no entry {id}")
+    :contradictory(conflict) => Console.print("that conflicts with entries {conflict.sources}")
+  }
+}
+
+fn main() {
+  var map = XorMap.new(1)
+  _ = map.insert(Bits.of([0]), [1])
+  _ = map.insert(Bits.of([0, 1]), [3])
+  _ = map.insert(Bits.of([1, 2]), [6])
+  fix(edit map, 1, 11)
+
+  _ = map.insert(Bits.of([1]), [10])  // This confirms entries 0 and 1.
+  fix(edit map, 1, 3)
+}
+```
+
+```text
+entry 1 was 3
+bit 1 is now 10
+bit 2 is now 12
+that conflicts with entries [0, 3]
+```
 
 ## Retiring bits
 After `retire(bits)`, a key that has one of those bits has no answer, and every other key has the
@@ -146,6 +197,9 @@ had, and the map keeps a few times that until the entry is removed or the bit is
 your bits from 0, retire and reuse positions in a long stream, and check a position that comes from
 outside.
 
+A correction does no elimination. It takes at most a pass over the entries, and a lookup for each bit
+that it lists or for its conflict.
+
 Retiring takes a pass over the entries, and then about a removal, two lookups and two insertions for
 each one that leaves. A stream on a fixed set of positions, which are each retired in their turn, runs
 in level memory and at a level speed. The exception is an entry whose key has no bits, which never
@@ -168,11 +222,12 @@ test/scale.stet took these times on one x86-64 core, in 50 MB:
 | Decode 1,024 packets of 1,400 bytes from random mixes of them | 0.03 s |
 | Decode 4,096 packets of 16 bytes | 0.4 s |
 | Then remove half of those entries | 0.15 s |
-| Retire half of 4,096 decoded packets in one call | 0.5 s |
+| Retire half of 4,096 decoded packets in one call | 0.6 s |
+| Correct the first link of a solved chain of 4,096 bits | 0.05 s |
 | Slide a window of 100,000 entries over 300,000, with 64-bit keys | 0.4 s |
 
 ## What's proved
-These hold for keys and values of any size, after any insertions, removals and retirements. They rely
+These hold for keys and values of any size, after any sequence of the calls above. They rely
 on the claims of the standard library and `bitset`, and on memory not running out.
 - The entries cited for an answer are in the map, are each cited once, and combine exactly to the key
   and the value.
@@ -189,6 +244,13 @@ on the claims of the standard library and `bitset`, and on memory not running ou
 - A removal takes out only the entry that it names, and leaves the next id as it was. Whatever the
   others combined to is still found, and no answer cites the one that was removed (proved.stet).
   Removing an id that isn't there changes nothing.
+- A correction is made, missing or contradictory just as its table says, and fails only for a value of
+  the wrong size. One that isn't made changes nothing, and nor does giving an entry the value that it
+  has, which lists no bits. A conflict names other entries, which combine to the key and another value.
+- A correction that's made returns the old value, and changes that entry's value but not its key, any
+  other entry or the next id. The same keys have answers, and cite the same entries (proved.stet).
+- It lists exactly the single bits whose answers changed, each once, in ascending order and with the
+  value that `get` now gives (proved.stet).
 - After retiring, a key that has a retired bit has no answer, and any other has the value that it had,
   or still has none. If you then remove entries that stayed, those other keys have just the values
   that they'd have had without the retiring (proved.stet).
@@ -196,16 +258,16 @@ on the claims of the standard library and `bitset`, and on memory not running ou
   reports exactly the entries that have a retired bit. It alters no other entry, never increases
   their number, and changes nothing if none leaves.
 - Each leaving entry that isn't a canceller gets one replacement, in order and under the next id,
-  unless its key would have no bits. Its sources are that entry and older cancellers, and it's exactly
-  their exclusive-or.
+  unless its key has no bits or the call's earlier replacements combine to it, and then it gets none.
+  Its sources are that entry and older cancellers, and it's exactly their exclusive-or.
 - An answer cites only independent entries. In `insert` and `remove`, an entry becomes one by being
   new, or by standing in for one that's removed, and stays one until it's removed itself. If any
   redundant entries could stand in, the newest of them does, and no other.
 - `rank` counts the independent entries, and no combination of those cancels out (proved.stet).
 - `ids` lists exactly the entries that are in the map, oldest first, and `size` counts them.
-- `get`, `insert`, `remove`, `retire`, `known_bits` and `ids` always end. Making a map and calling it
-  never panic, except that `insert` and `retire` do if they need an id once the map has stored 2^56
-  entries. That's checked at run time.
+- `get`, `insert`, `correct`, `remove`, `retire`, `known_bits` and `ids` always end. Making a map and
+  calling it never panic, except that `insert` and `retire` do if they need an id once the map has
+  stored 2^56 entries. That's checked at run time.
 
 The proofs stop at the map's own calls. They don't cover time or memory, or the making of a key, so a
 huge bit position from outside can still use up memory (see Cost).
@@ -216,6 +278,8 @@ huge bit position from outside can still use up memory (see Cost).
   plain elimination, with up to 160 independent entries. Both say exactly which entries are cited.
 - Which entries are independent after retiring, and so which are cited. Both models check that it's as
   if the leaving entries had been removed, and the replacements inserted.
+- Which combination a contradictory correction names. Both models check that it's the one that would be
+  cited if the entry were removed.
 - That a chain of a million packets on eight positions takes level memory and work, as does a stream
   with repeats, that random streams don't pile up entries, and that a retired far bit gives its memory
   back (tests/cost.tests).

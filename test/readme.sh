@@ -20,7 +20,7 @@ block() {
 }
 
 rm -f src/*
-for example in 1 2; do
+for example in 1 2 3; do
   block stet $example > src/main.stet
   block text $example > "$work/promised"
   stet run src/main.stet > "$work/printed"
