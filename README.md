@@ -227,50 +227,66 @@ test/scale.stet took these times on one x86-64 core, in 50 MB:
 | Slide a window of 100,000 entries over 300,000, with 64-bit keys | 0.4 s |
 
 ## What's proved
-These hold for keys and values of any size, after any sequence of the calls above. They rely
-on the claims of the standard library and `bitset`, and on memory not running out.
-- The entries cited for an answer are in the map, are each cited once, and combine exactly to the key
-  and the value.
-- If any entries combine to a key, redundant ones included, `get` answers for it, with the value that
-  they combine to.
-- An insertion is new, redundant or contradictory just as the table says, and fails only for a value
-  of the wrong size. One that's stored gets the next id, counting from 0, and alters no other entry.
-- An entry that's stored is read back with the same value, and no insertion loses or changes a value
-  that the map already gave (proved.stet).
-- A contradictory or failed insertion changes nothing. The entries that a contradiction names combine
-  to its key and to another value.
-- An insertion announces exactly the single bits that had no answer before it and have one after,
-  each once and with the implied value. `known_bits` lists exactly those that have an answer.
-- A removal takes out only the entry that it names, and leaves the next id as it was. Whatever the
-  others combined to is still found, and no answer cites the one that was removed (proved.stet).
-  Removing an id that isn't there changes nothing.
-- A correction is made, missing or contradictory just as its table says, and fails only for a value of
-  the wrong size. One that isn't made changes nothing, and nor does giving an entry the value that it
-  has, which lists no bits. A conflict names other entries, which combine to the key and another value.
-- A correction that's made returns the old value, and changes that entry's value but not its key, any
-  other entry or the next id. The same keys have answers, and cite the same entries (proved.stet).
-- It lists exactly the single bits whose answers changed, each once, in ascending order and with the
-  value that `get` now gives (proved.stet).
-- After retiring, a key that has a retired bit has no answer, and any other has the value that it had,
-  or still has none. If you then remove entries that stayed, those other keys have just the values
-  that they'd have had without the retiring (proved.stet).
-- Retiring reports exactly the retired bits that were known, with their values, and takes out and
-  reports exactly the entries that have a retired bit. It alters no other entry, never increases
-  their number, and changes nothing if none leaves.
-- Each leaving entry that isn't a canceller gets one replacement, in order and under the next id,
-  unless its key has no bits or the call's earlier replacements combine to it, and then it gets none.
-  Its sources are that entry and older cancellers, and it's exactly their exclusive-or.
-- An answer cites only independent entries. In `insert` and `remove`, an entry becomes one by being
-  new, or by standing in for one that's removed, and stays one until it's removed itself. If any
-  redundant entries could stand in, the newest of them does, and no other.
-- `rank` counts the independent entries, and no combination of those cancels out (proved.stet).
-- `ids` lists exactly the entries that are in the map, oldest first, and `size` counts them.
-- `get`, `insert`, `correct`, `remove`, `retire`, `known_bits` and `ids` always end. Making a map and
-  calling it never panic, except that `insert` and `retire` do if they need an id once the map has
-  stored 2^56 entries. That's checked at run time.
+These hold for keys and values of any size, after any sequence of the calls above. Entries *combine to*
+the exclusive-or of their keys and of their values. The claims are in xormap.stet and proved.stet.
 
-The proofs stop at the map's own calls. They don't cover time or memory, or the making of a key, so a
-huge bit position from outside can still use up memory (see Cost).
+**Looking up**
+- The entries that an answer cites are in the map, are each cited once, and combine exactly to the key
+  and the value.
+- If any entries combine to a key, redundant ones included, `get` gives the value that they combine to.
+- `known_bits` lists exactly the single bits that have an answer, with their values.
+- `ids` lists exactly the entries that are in the map, oldest first, and `size` counts them.
+
+**Inserting**
+- An insertion is new, redundant or contradictory just as its table says. It fails only for a value of
+  the wrong size.
+- A stored entry gets the next id, and reads back as you gave it. No other entry changes, and every key
+  that had a value keeps it.
+- A contradictory or failed insertion changes nothing. The entries that a contradiction names combine
+  to your key, with another value.
+- An insertion announces exactly the single bits that it makes known, each once and with its value.
+
+**Removing**
+- A removal takes out only the entry that you name, and its id is never reused. If the id isn't in the
+  map, nothing changes.
+- Whatever the other entries combine to is still found, and no answer cites the removed one.
+
+**Correcting**
+- A correction is made, missing or contradictory just as its table says. It fails only for a value of
+  the wrong size.
+- One that's made returns the old value, and changes only that entry's value. It uses no id. The same
+  keys have answers, and cite the same entries.
+- It lists exactly the known bits whose values changed, in ascending order, with their new values.
+- One that isn't made changes nothing. Nor does giving an entry the value that it already has.
+- The entries that a contradiction names don't include the one that you tried to correct. They combine
+  to its key, with its old value.
+
+**Retiring**
+- Afterward, a key with a retired bit has no answer. Any other key keeps its value, or still has none.
+- The call reports exactly the retired bits that were known, with their values.
+- It removes and reports exactly the entries that have a retired bit, and changes no other entry. If
+  there are none, nothing changes. The number of entries never goes up.
+- Replacements are made, dropped and numbered just as "Retiring bits" says. Each is exactly the
+  exclusive-or of the sources that are reported for it.
+- The entries that stayed lose no backup. If you later remove some of them, a key with no retired bit
+  has the value that it would have had without the retiring. This doesn't cover removing a replacement,
+  which may be the only copy of something that you inserted twice.
+
+**Which entries are cited**
+- The map keeps some entries as its *independent* ones. No combination of those cancels out, `rank`
+  counts them, and `get` cites no others.
+- An insertion adds its entry to them just when it's new, and a removal takes out only the one that you
+  name. If redundant entries could stand in for that one, just the newest does. Which entries are
+  independent after retiring is only tested.
+
+**Ending**
+- `get`, `insert`, `correct`, `remove`, `retire`, `known_bits` and `ids` always end.
+- No call panics, unless `insert` or `retire` needs an id once the map has stored 2^56 entries.
+
+The proofs say what follows from your entries, and not that those are right. A wrong value is accepted
+if no other entries contradict it. They cover the map's own calls, and not the making of a key or the
+examples above. They say nothing of time or memory, and a huge bit position can still use up memory
+(see Cost). They rely on the claims of the standard library and `bitset`.
 
 ## What's only tested
 - That the map answers for 2^rank keys. tests/model.tests checks this and the rules above against a
