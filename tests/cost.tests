@@ -239,6 +239,18 @@ test "a stream that repeats each packet is level without any removals" {
   })
 }
 
+test "a bit that's never retired doesn't make a stream grow" {
+  var map = XorMap.new(1)
+  for n in 0..10_000 {
+    _ = map.retire(Bits.of([packet(n).bit]))
+    _ = send(edit map, [n])
+    _ = map.insert(Bits.of([packet(n).bit, 8]), [packet(n).value[0] ^ 0x55])
+    expect map.size() <= 17
+  }
+
+  expect map.get(Bits.of([8]))?.value == [0x55]
+}
+
 // A retirement stores fewer replacements than there are positions, and every entry leaves within
 // one round of them. Nothing here depends on which mixes are sent.
 test "no stream of mixes piles up entries, if its positions are retired in turn" (seed: Int) {

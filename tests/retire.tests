@@ -66,11 +66,69 @@ test "a replacement is dropped, and uses no id, if earlier ones combine to its k
   expect map.ids() == [6, 7, 8]
 }
 
-test "it's stored if that also takes an entry that stayed, or another call's replacement" {
+test "another call's replacement counts among the earlier ones" {
   var map = map_of([([5, 1], 0x22), ([5, 2], 0x24), ([0], 0x01), ([0, 1], 0x03), ([0, 2], 0x05)])
   expect map.retire(Bits.of([5])).replacements == [made(5, [0, 1])]
-  expect map.retire(Bits.of([0])).replacements == [made(6, [2, 3]), made(7, [2, 4])]
+  expect map.retire(Bits.of([0])).replacements == [made(6, [2, 3])]
+  expect map.size() == 2 and map.rank() == 2
+}
+
+test "a replacement is stored if combining to its key also takes an inserted entry" {
+  var map = map_of([([1, 2], 0x06), ([0], 0x01), ([0, 1], 0x03), ([0, 2], 0x05)])
+  expect map.retire(Bits.of([0])).replacements == [made(4, [1, 2]), made(5, [1, 3])]
   expect map.size() == 3 and map.rank() == 2
+}
+
+test "replacements of two calls combine to drop one, and still give its value" {
+  var map = map_of([
+    ([0], 0x01),
+    ([0, 2], 0x05),
+    ([1], 0x02),
+    ([1, 3], 0x0a),
+    ([1, 2, 3], 0x0e),
+    ([2], 0x04),
+  ])
+
+  expect map.retire(Bits.of([0]))
+    == Retirement { known: [known(0, 0x01)], removed: [0, 1], replacements: [made(6, [0, 1])] }
+  expect holds(map, 6, [2], 0x04)
+  expect map.retire(Bits.of([1]))
+    == Retirement { known: [known(1, 0x02)], removed: [2, 3, 4], replacements: [made(7, [2, 3])] }
+  expect holds(map, 7, [3], 0x08) and map.ids() == [5, 6, 7]
+  _ = map.remove(5)
+  expect map.get(Bits.of([2, 3])) == cited(0x0c, [6, 7])
+  expect put(edit map, [0], 0x09) is :new(8, _)
+}
+
+test "a replacement that was removed no longer counts, and nor does an inserted copy of it" {
+  var map =
+    map_of([([0], 0x01), ([0, 2], 0x05), ([1], 0x02), ([1, 2], 0x06), ([3], 0x08), ([2, 3], 0x0c)])
+
+  expect map.retire(Bits.of([0])).replacements == [made(6, [0, 1])] and holds(map, 6, [2], 0x04)
+  _ = map.remove(6)
+  expect put(edit map, [2], 0x04) == :redundant(7)
+  expect map.retire(Bits.of([1]))
+    == Retirement { known: [known(1, 0x02)], removed: [2, 3], replacements: [made(8, [2, 3])] }
+  expect holds(map, 8, [2], 0x04)
+  expect map.correct(8, [0x04]) == :corrected([0x04], [])
+  expect map.retire(Bits.of([3]))
+    == Retirement { known: [known(3, 0x08)], removed: [4, 5], replacements: [] }
+  expect map.ids() == [7, 8]
+}
+
+test "a replacement still counts once it has been given another value" {
+  var map = map_of([([0], 0x01), ([0, 2], 0x05)])
+  expect map.retire(Bits.of([0])).replacements == [made(2, [0, 1])]
+  expect map.correct(2, [0x14]) == :corrected([0x04], [known(2, 0x14)])
+  _ = put(edit map, [1], 0x02)
+  _ = put(edit map, [1, 2], 0x16)
+  expect map.retire(Bits.of([1])).replacements == [] and map.ids() == [2]
+}
+
+test "replacements that leave in the same call don't count" {
+  var map = map_of([([0], 0x01), ([0, 1], 0x03), ([0, 1, 2], 0x07)])
+  expect map.retire(Bits.of([0])).replacements == [made(3, [0, 1]), made(4, [0, 2])]
+  expect map.retire(Bits.of([1])).replacements == [made(5, [3, 4])] and holds(map, 5, [2], 0x04)
 }
 
 test "a redundant replacement counts among the earlier ones" {
