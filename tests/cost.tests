@@ -251,19 +251,22 @@ test "a bit that's never retired doesn't make a stream grow" {
   expect map.get(Bits.of([8]))?.value == [0x55]
 }
 
-// A retirement stores fewer replacements than there are positions, and every entry leaves within
-// one round of them. Nothing here depends on which mixes are sent.
+// An inserted mix leaves within one round of the positions, and whatever else the map keeps can't
+// outnumber its rank. Nothing here depends on which mixes are sent. The bits above the window are
+// never retired.
 test "no stream of mixes piles up entries, if its positions are retired in turn" (seed: Int) {
-  var rng = random.new(seed), map = XorMap.new(1)
+  var rng = random.new(seed), map = XorMap.new(0)
+  window = 1 + rng.below(24)
+  fixed_count = rng.below(4)
   mixes_per_packet = 1 + rng.below(4)
-  for n in 0..200 {
-    expect map.retire(Bits.of([packet(n).bit])).replacements.size < position_count
+  for n in 0..300 {
+    expect map.retire(Bits.of([n % window])).replacements.size < window + fixed_count
     for _ in 0..mixes_per_packet {
-      var numbers = Set<Size>()
-      for _ in 0..=rng.below(3) { numbers.add(max(0, n - rng.below(position_count))) }
-      expect send(edit map, numbers.keys()) is not :contradictory(_)
+      var key = Bits.of([rng.below(window)])
+      for _ in 0..rng.below(3) { key.add(rng.below(window + fixed_count)) }
+      _ = map.insert(key, [])
     }
 
-    expect map.size() <= position_count * (position_count - 1 + mixes_per_packet)
+    expect map.size() <= window * mixes_per_packet + map.rank()
   }
 }

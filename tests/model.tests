@@ -10,7 +10,7 @@ const key_count = 32
 type Mask = Int where 0 <= it < key_count
 
 // A fact is independent if it was new when it was inserted, or has since stood in for another.
-data Fact { id: Id, mask: Int, value: u16, is_independent: Bool }
+data Fact { id: Id, mask: Int, value: u16, is_independent: Bool, is_replacement: Bool }
 
 type Step =
   // Inserts the key with this value, which is usually a contradiction if the key is known.
@@ -47,6 +47,8 @@ fn closure(facts: [Fact]) -> Map<Int, u16> {
 }
 
 fn independent(facts: [Fact]) -> List<Fact> { facts.filter(fact => fact.is_independent) }
+
+fn replacements_among(facts: [Fact]) -> List<Fact> { facts.filter(fact => fact.is_replacement) }
 
 // Returns the single bits that have a value after a change, and had another or none before.
 fn changed_bits(before: Map<Int, u16>, after: Map<Int, u16>) -> List<KnownBit> {
@@ -91,7 +93,7 @@ fn Pair.insert(edit self, mask: Int, value: u16) {
     return
   }
 
-  id = @add_fact(mask, value)
+  id = @add_fact(mask, value, is_replacement: false)
   if before.has(mask) {
     expect insertion == :redundant(id)
   } else {
@@ -99,10 +101,17 @@ fn Pair.insert(edit self, mask: Int, value: u16) {
   }
 }
 
-fn Pair.add_fact(edit self, mask: Int, value: u16) -> Id {
+fn Pair.add_fact(edit self, mask: Int, value: u16, is_replacement: Bool) -> Id {
   id = Id(@stored)
   @stored += 1
-  @facts.push(Fact { id, mask, value, is_independent: not closure(@facts).has(mask) })
+  @facts.push(Fact {
+    id,
+    mask,
+    value,
+    is_independent: not closure(@facts).has(mask),
+    is_replacement,
+  })
+
   id
 }
 
@@ -166,14 +175,13 @@ fn Pair.retire(edit self, retired: Int) {
 
   var canceller_mixes: List<Mix> = [Mix { ids: [], mask: 0, value: 0 }]
   var replacements = List<Replacement>()
-  first_new = Id(@stored)
   for fact in leaving {
-    earlier = closure(@facts.filter(each => each.id >= first_new))
     mixes = canceller_mixes.map(mix => mix.plus(fact))
     match mixes.filter(mix => (mix.mask & retired) == 0) {
       [] => canceller_mixes.extend(mixes)
-      [mix] => if not earlier.has(mix.mask) {
-        replacements.push(Replacement { id: @add_fact(mix.mask, mix.value), sources: mix.ids })
+      [mix] => if not closure(replacements_among(@facts)).has(mix.mask) {
+        id = @add_fact(mix.mask, mix.value, is_replacement: true)
+        replacements.push(Replacement { id, sources: mix.ids })
       }
       else => panic("several combinations of cancellers have the same retired bits")
     }
@@ -186,7 +194,7 @@ fn Pair.retire(edit self, retired: Int) {
 }
 
 // Compares a map with the facts that it had before retiring, without looking at how replacements
-// are made. They have to go on agreeing as the entries that stayed are removed from both.
+// are made. They have to go on agreeing as the inserted entries that stayed are removed from both.
 fn expect_nothing_else_lost(take map: XorMap, take facts: List<Fact>, retired: Int) {
   loop {
     values = closure(facts).filter((mask, _) => (mask & retired) == 0)
@@ -194,7 +202,8 @@ fn expect_nothing_else_lost(take map: XorMap, take facts: List<Fact>, retired: I
       expect map.get(bits_of(mask))?.value == values.get(mask).map(value => value.le_bytes().list())
     }
 
-    at = facts.find_where(fact => (fact.mask & retired) == 0) else return
+    at = facts.find_where(fact => (fact.mask & retired) == 0 and not fact.is_replacement)
+      else return
     expect map.remove(facts.remove(at).id) is not none
   }
 }
@@ -209,6 +218,10 @@ fn Pair.expect_agreement(self) {
   expect @map.known_bits() == changed_bits(Map(), values)
   expect 1 << @map.rank() == values.size and @map.rank() == independent(@facts).size
   expect @map.size() == @facts.size and @map.ids() == @facts.map(fact => fact.id)
+
+  // If some replacements canceled out, two of their combinations would have the same key.
+  replacements = replacements_among(@facts)
+  expect closure(replacements).size == 1 << replacements.size and replacements.size <= @map.rank()
   for fact in @facts {
     expect values[fact.mask] == fact.value
     expect @map.entry(fact.id) is some(entry)

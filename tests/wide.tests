@@ -24,7 +24,7 @@ fn xor(a: Mask, b: Mask) -> Mask { [a[0] ^ b[0], a[1] ^ b[1], a[2] ^ b[2]] }
 fn common(a: Mask, b: Mask) -> Mask { [a[0] & b[0], a[1] & b[1], a[2] & b[2]] }
 
 // A fact is independent if it was new when it was inserted, or has since stood in for another.
-data Fact { id: Id, key: Mask, value: u64, is_independent: Bool }
+data Fact { id: Id, key: Mask, value: u64, is_independent: Bool, is_replacement: Bool }
 
 // What the independent facts at these positions combine to.
 data Mix { key: Mask, value: u64, positions: Mask }
@@ -97,18 +97,18 @@ fn Pair.insert(edit self, key: Mask, value: u64) {
 
   if implied is none {
     before = @solver.known_bits().map(each => each.bit)
-    id = @add_fact(key, value)
+    id = @add_fact(key, value, is_replacement: false)
     expect insertion == :new(id, @solver.known_bits().filter(each => not before.has(each.bit)))
   } else {
-    expect insertion == :redundant(@add_fact(key, value))
+    expect insertion == :redundant(@add_fact(key, value, is_replacement: false))
   }
 }
 
-fn Pair.add_fact(edit self, key: Mask, value: u64) -> Id {
+fn Pair.add_fact(edit self, key: Mask, value: u64, is_replacement: Bool) -> Id {
   id = Id(@stored)
   @stored += 1
   is_independent = @solver.get(key) is none
-  @facts.push(Fact { id, key, value, is_independent })
+  @facts.push(Fact { id, key, value, is_independent, is_replacement })
   if is_independent { @solver = Solver.of(@facts) }
   id
 }
@@ -156,7 +156,7 @@ fn Pair.retire(edit self, retired: Mask) {
 
   // These have just their retired bits.
   var cancellers = List<Fact>()
-  var replacements = List<Replacement>(), earlier = List<Fact>()
+  var replacements = List<Replacement>()
   for fact in leaving {
     part = common(fact.key, retired)
     older = Solver.of(cancellers).get(part) else {
@@ -171,10 +171,10 @@ fn Pair.retire(edit self, retired: Mask) {
       value ^= source.value
     }
 
-    if Solver.of(earlier).get(key) is none {
-      id = @add_fact(key, value)
+    others = @facts.map(each => Fact { ..each, is_independent: each.is_replacement })
+    if Solver.of(others).get(key) is none {
+      id = @add_fact(key, value, is_replacement: true)
       replacements.push(Replacement { id, sources })
-      earlier.push(Fact { id, key, value, is_independent: true })
     }
   }
 
@@ -251,6 +251,25 @@ test "it agrees when a few bits or many are retired from a map that's nearly ful
     pair.retire(retired)
     pair.expect_agreement(old_keys + pair.facts.map(fact => fact.key))
   }
+}
+
+// Replacements build up over many calls here, and some of them are removed along the way.
+test "it agrees when bits are retired one by one from a map with many redundant entries" {
+  set_time_limit(120s)
+  bits = each(2, 4, 12)
+  var pair = Pair {}, rng = random.new(bits)
+  for _ in 0..100 {
+    while pair.facts.size < 3 * width {
+      (key, value) = any_entry(edit rng, bits)
+      pair.insert(key, pair.solver.get(key)?.value.le64(0) else value)
+    }
+
+    pair.retire(only(rng.below(width)))
+    pair.remove(rng.below(pair.facts.size))
+    pair.expect_agreement([pair.implied_entry(edit rng).0])
+  }
+
+  expect pair.facts.count(fact => fact.is_replacement) > 64
 }
 
 // Each redundant entry involves only a few others, so some corrections are made and some refused.
