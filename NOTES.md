@@ -1,11 +1,7 @@
 # Notes
 
 ## Open questions about the spec
-- **Is it right to refuse a correction that other entries contradict?** The ticket gives the entry
-  its value, and doesn't mention this case. But if other entries combine to its key, they give the
-  old value, so the key would have two values, against rule 2. Changing or removing those others
-  would break rule 13. So the correction is refused, and names them. The price is that a mistake that
-  was inserted twice can't be corrected until one copy is removed.
+None.
 
 ## Rules that must always hold
 1. The entries cited for an answer are in the map, and combine exactly to the key that I asked for
@@ -27,12 +23,14 @@
     key has the same value as before, or still has none.
 11. Each replacement is exactly the exclusive-or of the entries reported for it, and retiring never
     increases the number of entries.
-12. Retiring costs me no redundancy. If I then remove entries that stayed, a key with no retired bit
-    has an answer just when it would have had one without the retiring.
+12. Retiring costs the entries that I inserted no backup. If I then remove some of those that stayed,
+    a key with no retired bit has an answer just when it would have had one without the retiring.
 13. A correction changes that one entry's value and nothing else. The same keys have answers, and cite
     the same entries.
 14. I'm told of exactly the known bits whose values a correction changed.
 15. A correction that isn't made changes nothing.
+16. No combination of the replacements in the map cancels out, so there are never more of them than
+    the rank.
 
 ## Other rules
 - A value of the wrong size is refused and not padded, since padding would hide where a packet ends.
@@ -54,9 +52,7 @@
 - An id means something only to the map that gave it, and to later copies of that map.
 - A retired bit that wasn't known is forgotten without being reported.
 - An entry whose key has no bits never leaves in a retirement.
-- A replacement is dropped, using no id, if the earlier replacements of the same call combine to its
-  key. It isn't reported, and isn't there to stand in if one of those is removed. Any other redundant
-  replacement is stored.
+- A replacement that's dropped isn't reported.
 - A replacement's sources have all left the map, so `entry` no longer finds them.
 - Retiring can't fail, but a replacement needs an id, so it panics as `insert` does once the map has
   stored 2^56 entries.

@@ -117,9 +117,14 @@ again. The call never fails, and changes nothing if no entry has the bits.
 Every entry that has a retired bit leaves the map. Taking those oldest first, one is a *canceller* if
 no combination of older ones has the same retired bits. Each of the rest is replaced by its
 exclusive-or with the cancellers that have them. That replacement is dropped, and uses no id, if its
-key has no bits or the earlier replacements of the same call combine to it. Any other is stored as an
-ordinary entry, even if it's redundant. The map ends up as if you had removed the leaving entries and
-then inserted the replacements, both in that order.
+key has no bits or other replacements combine to it: those from earlier calls that stay in the map,
+together with those that this call has already kept. Any other is stored, even if entries that you
+inserted make it redundant. The map ends up as if you had removed the leaving entries and then
+inserted the replacements, both in that order.
+
+So the map never has more replacements than its rank, and **removing a replacement may lose something
+that you had twice.** A replacement is still one after you correct it. An entry that you insert never
+is, whatever its key.
 
 | The result's field | Has |
 |-|-|

@@ -133,8 +133,8 @@ pub fn remove_with_and_without_retiring(
   var retired = copy map
   retirement = retired.retire(bits)
   spec after = retired
-  map.remove_all(stayed)
-  retired.remove_all(stayed)
+  _ = map.remove_all(stayed)
+  _ = retired.remove_all(stayed)
   first = map.get(key)
   second = retired.get(key)
   proof xormap.answers_agree(

@@ -18,6 +18,7 @@ part proofs/correcting
 
 import bitset { BitSet }
 import ./echelon { Echelon, Row, are_distinct }
+import ./independent_keys { IndependentKeys }
 import ./proofs/sums { Held, are_occupied, members, sum }
 
 // A key is the set of the positions of its 1 bits, so `Bits.of([0, 2])` is binary 101.
@@ -83,6 +84,8 @@ pub type XorMap {
   // The other entries, each with the slots of those that combine to it.
   spares: Map<Id, BitSet>,
   echelon: Echelon,
+  // The keys of the entries that retiring stored.
+  replacement_keys: IndependentKeys,
 }
   claim every id, entry in @entries { Int(id) < @stored_count and entry.value.size == @value_size }
   claim every id, _ in @entries { @spares.has(id) != @basis.has(id) }
@@ -105,6 +108,7 @@ pub fn XorMap.new(value_size: Size) -> XorMap {
     basis: [],
     spares: Map(),
     echelon: Echelon.new(),
+    replacement_keys: IndependentKeys.new(),
   }
 }
 
@@ -363,7 +367,7 @@ fn XorMap.answer_through(self, spare: Id, slot: Size) -> Answer {
   sources.push(spare)
   proof distinct_ids_ascend(sources)
   sources.sort()
-  Answer { value: @combine_values(sources), sources }
+  Answer { value: combine_values(@entries, sources, @value_size), sources }
 }
 
 // Returns the old value. Elimination only involves keys, so none of it has to be done again.
@@ -400,6 +404,7 @@ pub fn XorMap.remove(edit self, id: Id) -> Entry? {
 
   proof stands_in_by_slot(self, id)
   entry = try @entries.swap_remove(id)
+  @replacement_keys.remove(id)
   if @spares.swap_remove(id) is not none { return entry }
 
   slot = @basis.find(id) else panic("an entry that isn't a spare has a slot")
@@ -480,9 +485,8 @@ pub fn XorMap.retire(edit self, bits: Bits) -> Retirement {
 
   known = @known(@echelon.solved_bits().filter(bit => bits.has(bit)))
   removed = @ids_having(bits)
-  mixes = @mixes_without(bits, removed)
-  @remove_all(removed)
-  replacements = @add_mixes(mixes, proof_only(old self), proof_only(removed))
+  taken = @remove_all(removed)
+  replacements = @add_replacements(bits, removed, taken, proof_only(old self))
   Retirement { known, removed, replacements }
 }
 
@@ -495,62 +499,80 @@ fn XorMap.ids_having(self, bits: Bits) -> List<Id> {
   ids.sorted()
 }
 
-// A replacement that hasn't been stored yet.
-data Mix { entry: Entry, sources: List<Id> }
-
-fn XorMap.mixes_without(self, bits: Bits, leaving: [Id]) -> List<Mix> {
-  proved require @are_leaving(bits, leaving)
-  claim @are_all_recipes(bits, leaving, result.map(mix => mix.sources))
-  claim every mix in result { @combines_to(mix.sources, mix.entry.key, mix.entry.value) }
-  claim result.size <= leaving.size
-
-  var parts = XorMap.new(0), earlier = XorMap.new(0), mixes = List<Mix>()
-  for at in 0..leaving.size {
-    // `parts` has the retired bits of each entry that's older than this one.
-    invariant parts.has_parts(self, bits, leaving[..at])
-
-    // `earlier` has the key of each mix so far.
-    invariant earlier.has_keys(self, mixes.map(mix => mix.sources))
-    invariant @are_all_recipes(bits, leaving[..at], mixes.map(mix => mix.sources))
-    invariant every mix in mixes { @combines_to(mix.sources, mix.entry.key, mix.entry.value) }
-
-    sources = @next_recipe(edit parts, bits, leaving, at) else continue
-    key = @combine_keys(sources)
-
-    spec recipes = mixes.map(mix => mix.sources)
-    spec recipe = sources
-    proof recipes_come_before(self, bits, leaving, at, recipes)
-    if not @add_if_new(edit earlier, key, proof_only(recipes), proof_only(sources)) { continue }
-    proof kept_recipe_joins(self, bits, leaving, at, recipes, sources)
-    mixes.push(Mix { entry: Entry { key, value: @combine_values(sources) }, sources })
-    prove mixes.map(mix => mix.sources) == recipes + [recipe]
+// Returns the entries that it took out.
+internal fn XorMap.remove_all(edit self, ids: [Id]) -> Map<Id, Entry> {
+  claim @has_replaced(old self, ids, [])
+  claim if is_ascending(ids) and (every id in ids { (old @entries).has(id) }) {
+    @entries.size == old @entries.size - ids.size
   }
 
-  mixes
+  claim if ids.size == 0 { identical(self, old self) }
+
+  var taken = Map<Id, Entry>()
+  for at, id in ids {
+    invariant @has_replaced(old self, ids[..at], [])
+    invariant if is_ascending(ids) and (every each in ids { (old @entries).has(each) }) {
+      @entries.size == old @entries.size - at
+    }
+
+    invariant if at == 0 { identical(self, old self) }
+
+    taken[id] = @remove(id) else continue
+  }
+
+  taken
+}
+
+// Stores the replacements for the entries that have left, which are in `taken`.
+fn XorMap.add_replacements(
+  edit self,
+  bits: Bits,
+  leaving: [Id],
+  taken: Map<Id, Entry>,
+  before: ProofOnly<XorMap>,
+) -> List<Replacement> {
+  var parts = XorMap.new(0), replacements = List<Replacement>()
+  for at in 0..leaving.size {
+    sources = next_recipe(edit parts, bits, leaving, at, taken, before) else continue
+    key = combine_keys(taken, sources)
+    if @replacement_keys.combine_to(key) { continue }
+
+    value = combine_values(taken, sources, @value_size)
+    replacements.push(Replacement { id: @add_replacement(Entry { key, value }), sources })
+  }
+
+  replacements
 }
 
 // Returns the cancellers that have this leaving entry's retired bits, followed by the entry, or
 // none if it's a canceller itself. Entry n of `parts` is just the retired bits of `leaving[n]`, so
 // that map's independent entries are the cancellers, and its answers cite only those.
-fn XorMap.next_recipe(self, edit parts: XorMap, bits: Bits, leaving: [Id], at: Size) -> List<Id>? {
-  proved require @are_leaving(bits, leaving) and at < leaving.size
-  proved require parts.has_parts(self, bits, leaving[..at])
+fn next_recipe(
+  edit parts: XorMap,
+  bits: Bits,
+  leaving: [Id],
+  at: Size,
+  taken: Map<Id, Entry>,
+  before: ProofOnly<XorMap>,
+) -> List<Id>? {
+  proved require before.are_leaving(bits, leaving) and at < leaving.size
+  proved require parts.has_parts(before, bits, leaving[..at])
   claim never panics except [ids_have_run_out]
   claim terminates
-  claim parts.has_parts(self, bits, leaving[..at + 1])
+  claim parts.has_parts(before, bits, leaving[..at + 1])
   claim match result {
-    none => @is_canceller(bits, leaving[at])
-    some(recipe) => @is_recipe(bits, recipe) and recipe.last() == leaving[at]
+    none => before.is_canceller(bits, leaving[at])
+    some(recipe) => before.is_recipe(bits, recipe) and recipe.last() == leaving[at]
   }
 
-  prove @leaves(bits, leaving[at])
-  var part = copy @entries[leaving[at]].key
+  prove before.leaves(bits, leaving[at])
+  var part = copy taken[leaving[at]].key
   part.retain_all(bits)
   older = parts.get(part)
   proof if older is some(answer) {
-    answer_gives_recipe(self, parts, bits, leaving, at, part, answer.sources)
+    answer_gives_recipe(before, parts, bits, leaving, at, part, answer.sources)
   } else {
-    no_answer_makes_canceller(self, parts, bits, leaving, at, part)
+    no_answer_makes_canceller(before, parts, bits, leaving, at, part)
   }
 
   _ = parts.add_quietly(Entry { key: part, value: [] })
@@ -561,77 +583,10 @@ fn XorMap.next_recipe(self, edit parts: XorMap, bits: Bits, leaving: [Id], at: S
   sources
 }
 
-// Adds a mix's key to those of the earlier mixes, or returns false if they combine to it, as they
-// always do to a key with no bits.
-fn XorMap.add_if_new(
-  self,
-  edit earlier: XorMap,
-  key: Bits,
-  recipes: ProofOnly<List<List<Id>>>,
-  recipe: ProofOnly<List<Id>>,
-) -> Bool {
-  proved require earlier.has_keys(self, recipes) and @gives_key(recipe, key)
-  proved require every each in recipes { newest(each) < newest(recipe) }
-  claim never panics except [ids_have_run_out]
-  claim terminates
-  claim result == not @is_surplus(recipes, recipe)
-  claim earlier.has_keys(self, if result { recipes + [recipe] } else { recipes })
-
-  found = earlier.get(key)
-  proof answer_shows_surplus(self, earlier, recipes, recipe, key, found)
-  if found is not none { return false }
-  _ = earlier.add_quietly(Entry { key, value: [] })
-  true
-}
-
-internal fn XorMap.remove_all(edit self, ids: [Id]) {
-  claim @has_replaced(old self, ids, [])
-  claim if is_ascending(ids) and (every id in ids { (old @entries).has(id) }) {
-    @entries.size == old @entries.size - ids.size
-  }
-
-  claim if ids.size == 0 { identical(self, old self) }
-
-  for at, id in ids {
-    invariant @has_replaced(old self, ids[..at], [])
-    invariant if is_ascending(ids) and (every each in ids { (old @entries).has(each) }) {
-      @entries.size == old @entries.size - at
-    }
-
-    invariant if at == 0 { identical(self, old self) }
-
-    _ = @remove(id)
-  }
-}
-
-fn XorMap.add_mixes(
-  edit self,
-  take mixes: List<Mix>,
-  before: ProofOnly<XorMap>,
-  removed: ProofOnly<List<Id>>,
-) -> List<Replacement> {
-  proved require @has_replaced(before, removed, [])
-  proved require every mix in mixes {
-    before.combines_to(mix.sources, mix.entry.key, mix.entry.value)
-  }
-
-  claim @has_replaced(before, removed, result)
-  claim result.map(each => each.sources) == (old mixes).map(mix => mix.sources)
-  claim @entries.size == old @entries.size + result.size
-  claim if result.size == 0 { identical(self, old self) }
-
-  var replacements = List<Replacement>()
-  for at, mix in take mixes {
-    // Every entry so far follows from the earlier map, so the next mix can't contradict them.
-    invariant @has_replaced(before, removed, replacements)
-    invariant replacements.size == at
-      and every n, each in replacements { each.sources == (old mixes)[n].sources }
-
-    proof mix_agrees(self, before, removed, replacements, mix)
-    replacements.push(Replacement { id: @add_quietly(mix.entry), sources: mix.sources })
-  }
-
-  replacements
+fn XorMap.add_replacement(edit self, take entry: Entry) -> Id {
+  id = @add_quietly(entry)
+  @replacement_keys.add(id, @entries[id].key)
+  id
 }
 
 // Stores an entry that can't be contradictory. `insert` would also look up each bit that this makes
@@ -651,7 +606,7 @@ fn XorMap.add_quietly(edit self, take entry: Entry) -> Id {
   @add_to_basis(entry, rest, pivot).0
 }
 
-fn occupy_slot(edit basis: List<Id?>, id: Id) -> Size {
+internal fn occupy_slot(edit basis: List<Id?>, id: Id) -> Size {
   if basis.find(none) is some(slot) {
     basis[slot] = id
     return slot
@@ -676,7 +631,7 @@ fn XorMap.answer(self, slots: BitSet) -> Answer {
   var sources = cited.map(slot => @basis[slot] else panic("a cited slot is occupied"))
   proof ids_combine_as_slots(@entries, @echelon.held, members(slots), cited, sources)
   sources.sort()
-  Answer { value: @combine_values(sources), sources }
+  Answer { value: combine_values(@entries, sources, @value_size), sources }
 }
 
 fn XorMap.known(self, solved: [Size]) -> List<KnownBit> {
@@ -696,30 +651,30 @@ fn XorMap.bit_value(self, bit: Size) -> List<u8> {
   answer.value
 }
 
-fn XorMap.combine_keys(self, ids: [Id]) -> Bits {
-  proved require every id in ids { @entries.has(id) }
-  claim @gives_key(ids, result)
+fn combine_keys(entries: Map<Id, Entry>, ids: [Id]) -> Bits {
+  proved require every id in ids { entries.has(id) }
+  claim keys_combine_to(entries, ids, result)
 
   var key = Bits.new()
   for done, id in ids {
-    invariant @gives_key(ids[..done], key)
+    invariant keys_combine_to(entries, ids[..done], key)
 
-    key.toggle_all(@entries[id].key)
+    key.toggle_all(entries[id].key)
   }
 
   // A new set keeps no room for the far bits that have canceled.
   Bits.of(key.list())
 }
 
-fn XorMap.combine_values(self, ids: [Id]) -> List<u8> {
-  proved require every id in ids { @entries.has(id) }
-  claim result.size == @value_size and values_combine_to(@entries, ids, result)
+fn combine_values(entries: Map<Id, Entry>, ids: [Id], size: Size) -> List<u8> {
+  proved require every id in ids { entries.has(id) and entries[id].value.size == size }
+  claim result.size == size and values_combine_to(entries, ids, result)
 
-  var value = List.filled(@value_size, u8(0))
+  var value = List.filled(size, u8(0))
   for done, id in ids {
     spec before = value
-    xor_bytes(edit value, @entries[id].value)
-    proof one_more_value(@entries, ids[..done + 1], before, value)
+    xor_bytes(edit value, entries[id].value)
+    proof one_more_value(entries, ids[..done + 1], before, value)
   }
 
   value
@@ -755,6 +710,10 @@ pub spec fn combined_bit(entries: Map<Id, Entry>, ids: [Id], place: Place) -> Bo
     == 1
 }
 
+internal spec fn keys_combine_to(entries: Map<Id, Entry>, ids: [Id], key: Bits) -> Bool {
+  every bit: Int { key.has(bit) == combined_bit(entries, ids, :key_bit(bit)) }
+}
+
 spec fn values_combine_to(entries: Map<Id, Entry>, ids: [Id], value: [u8]) -> Bool {
   every at: Int {
     every bit: BitInByte {
@@ -769,8 +728,7 @@ pub spec fn is_ascending(ids: [Id]) -> Bool {
 
 // These entries are all in the map, and their keys combine to this one.
 pub spec fn XorMap.gives_key(self, ids: [Id], key: Bits) -> Bool {
-  (every id in ids { @entries.has(id) })
-    and every bit: Int { key.has(bit) == combined_bit(@entries, ids, :key_bit(bit)) }
+  (every id in ids { @entries.has(id) }) and keys_combine_to(@entries, ids, key)
 }
 
 // The same, and their values combine to this one.

@@ -150,12 +150,11 @@ proof fn mix_agrees(
   before: XorMap,
   removed: [Id],
   replacements: [Replacement],
-  mix: Mix,
+  sources: [Id],
+  entry: Entry,
 ) {
-  spec entry = mix.entry
-
   require map.has_replaced(before, removed, replacements)
-  require before.combines_to(mix.sources, entry.key, entry.value)
+  require before.combines_to(sources, entry.key, entry.value)
 
   claim map.agrees_with(entry)
 
@@ -163,7 +162,7 @@ proof fn mix_agrees(
     if map.gives_key(ids, entry.key) { map.combines_to(ids, entry.key, entry.value) }
   } by {
     tracing_keeps_combination(map, before, removed, replacements, ids)
-    same_key_same_value(before, mix.sources, before.traced(replacements, ids), entry.key)
+    same_key_same_value(before, sources, before.traced(replacements, ids), entry.key)
   }
 }
 

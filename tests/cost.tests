@@ -162,6 +162,33 @@ test "a far bit costs nothing once it's retired, or has canceled out of the repl
   })
 }
 
+// The second call's replacements all have the far bit, and the first call's stay to the end.
+test "a far bit costs nothing once the replacements that had it have left" {
+  is_retired = each(true, false)
+  tasks.isolated(limits: counted, () => {
+    start = memory_left()
+    var rng = random.new(1), map = XorMap.new(0)
+    for number in 0..32 {
+      var key = near_key(edit rng)
+      key.add(if number < 8 { 65 } else { 64 })
+      if number == 0 { key.add(far_bit) }
+      _ = map.insert(key, [])
+    }
+
+    _ = map.retire(Bits.of([64]))
+    far_ids = map.retire(Bits.of([65])).replacements.map(each => each.id)
+    expect far_ids.size == 7
+    if is_retired {
+      _ = map.retire(Bits.of([far_bit]))
+    } else {
+      for id in far_ids { _ = map.remove(id) }
+    }
+
+    expect start - memory_left() <= small_map_bytes
+    expect map.rank() == if is_retired { 29 } else { 23 }
+  })
+}
+
 // Returns the work that it takes to retire one bit of 64, with this many entries in the map.
 fn work_to_retire(entry_count: Size) -> Int {
   var rng = random.new(1), map = XorMap.new(0)
