@@ -197,6 +197,20 @@ fn mixed_stream() {
   }
 }
 
+// Each packet comes alone, so retiring its position removes just that entry.
+fn plain_stream(window: Size, count: Size) {
+  var map = XorMap.new(1)
+  for n in 0..window { send(edit map, window, [n]) }
+  timed("stream {count} packets on {window} positions", () => {
+    for n in window..window + count {
+      retirement = make_room(edit map, window, n)
+      check(retirement.removed == [Id(n - window)], "just the old packet leaves")
+      check(retirement.replacements.is_empty(), "nothing replaces it")
+      send(edit map, window, [n])
+    }
+  })
+}
+
 fn timed<E>(what: Str, work: fn() fails E) fails E {
   start = Clock.monotonic()
   work()
@@ -210,4 +224,5 @@ fn main() {
   long_chain(4096)
   sliding_window(300_000, 100_000)
   mixed_stream()
+  plain_stream(16_384, 4096)
 }

@@ -202,6 +202,24 @@ test "the work of retiring grows no faster than the number of redundant entries"
   expect work_to_retire(16_000) <= 20 * work_to_retire(1000)
 }
 
+// Returns a map with one entry for each position.
+fn plain_window(window: Size) -> XorMap {
+  var map = XorMap.new(1)
+  for n in 0..window { _ = map.insert(Bits.of([n]), [u8(n % 251)]) }
+  map
+}
+
+test "retiring a bit of a large window is about as quick as removing its entry by hand" {
+  set_time_limit(120s)
+  var map = plain_window(16_384)
+  start = steps_so_far()
+  for id in (map.get(Bits.of([8000])) else panic("the bit is known")).sources { _ = map.remove(id) }
+  by_hand = steps_so_far() - start
+
+  _ = map.retire(Bits.of([8001]))
+  expect steps_so_far() - start - by_hand <= 3 * by_hand
+}
+
 // Gives a map each packet of a stream in turn. The last `lap` packets must take no more work than
 // the first did, give or take the start of the stream, and leave it using no more memory.
 fn expect_level_stream(
