@@ -202,16 +202,48 @@ test "the work of retiring grows no faster than the number of redundant entries"
   expect work_to_retire(16_000) <= 20 * work_to_retire(1000)
 }
 
-// Returns a map with one entry for each position.
-fn plain_window(window: Size) -> XorMap {
-  var map = XorMap.new(1)
-  for n in 0..window { _ = map.insert(Bits.of([n]), [u8(n % 251)]) }
+// What a window holds: each packet alone, or twice, or mixed with its neighbor so that neither is
+// known, or each one as a replacement.
+type Contents = singles | repeats | pairs | replacements
+
+fn full_window(window: Size, contents: Contents) -> XorMap {
+  var map = XorMap.new(0)
+  for n in 0..window {
+    keys: List<List<Size>> = match contents {
+      :singles => [[n]]
+      :repeats => [[n], [n]]
+      :pairs => [[n, n ^ 1]]
+      :replacements => [[window], [window, n]]
+    }
+
+    for key in keys { _ = map.insert(Bits.of(key), []) }
+  }
+
+  _ = map.retire(Bits.of([window]))
   map
+}
+
+// Returns the work that it takes to retire this many bits, which are spread over the window.
+fn work_to_retire_from(window: Size, contents: Contents, bit_count: Size) -> Int {
+  var map = full_window(window, contents)
+  bits = Bits.of(List.filled_by(bit_count, n => window * (n + 1) / (bit_count + 1)))
+  start = steps_so_far()
+  _ = map.retire(bits)
+  steps_so_far() - start
+}
+
+// Keys get wider as a window grows, so reading the whole of each one would be quadratic.
+test "the work of retiring grows no faster than the window, whatever it holds" {
+  set_time_limit(120s)
+  contents = each(Contents.all)
+  bit_count = each(0, 1, 2, 7)
+  small = work_to_retire_from(1024, contents, bit_count)
+  expect work_to_retire_from(4096, contents, bit_count) <= 4 * small + small / 4
 }
 
 test "retiring a bit of a large window is about as quick as removing its entry by hand" {
   set_time_limit(120s)
-  var map = plain_window(16_384)
+  var map = full_window(16_384, :singles)
   start = steps_so_far()
   for id in (map.get(Bits.of([8000])) else panic("the bit is known")).sources { _ = map.remove(id) }
   by_hand = steps_so_far() - start
