@@ -81,6 +81,16 @@ pub fn Echelon.solved_bits(self) -> List<Size> {
   @rows.filter_map((pivot, row) => if row.is_solved(pivot) { pivot } else { none })
 }
 
+// Returns just those that are among these bits, without reading any other row.
+pub fn Echelon.solved_bits_among(self, bits: BitSet) -> List<Size> {
+  claim every bit: Size { result.has(bit) == (solves(@rows, bit) and bits.has(bit)) }
+  claim are_distinct(result)
+
+  @rows.filter_map((pivot, row) => {
+    if bits.has(pivot) and row.is_solved(pivot) { pivot } else { none }
+  })
+}
+
 // Returns just those whose combination has this slot's entry in it.
 pub fn Echelon.solved_bits_citing(self, slot: Size) -> List<Size> {
   claim every bit: Size {

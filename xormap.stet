@@ -483,18 +483,27 @@ pub fn XorMap.retire(edit self, bits: Bits) -> Retirement {
   claim @entries.size <= old @entries.size
   claim if result.removed.size == 0 { identical(self, old self) and result.replacements.size == 0 }
 
-  known = @known(@echelon.solved_bits().filter(bit => bits.has(bit)))
+  known = @known(@echelon.solved_bits_among(bits))
   removed = @ids_having(bits)
   taken = @remove_all(removed)
   replacements = @add_replacements(bits, removed, taken, proof_only(old self))
   Retirement { known, removed, replacements }
 }
 
+// With more bits than this, removing their entries outweighs reading every key.
+const few_bits = 64
+
 // Returns the entries that have any of these bits, oldest first.
 fn XorMap.ids_having(self, bits: Bits) -> List<Id> {
   claim @are_leaving(bits, result)
 
-  ids = @entries.filter_map((id, entry) => if entry.key.has_any(bits) { id } else { none })
+  // `has_any` reads a whole key, which in a large window takes far longer than testing a few bits.
+  few = if bits.count() <= few_bits { bits.list() } else { none }
+  ids = @entries.filter_map((id, entry) => {
+    has_one = few?.any(bit => entry.key.has(bit)) else entry.key.has_any(bits)
+    if has_one { id } else { none }
+  })
+
   proof distinct_ids_ascend(ids)
   ids.sorted()
 }
