@@ -3,18 +3,19 @@
 part proofs/rows, proofs/independence
 
 import bitset { BitSet }
+import ./floored_set { FlooredSet }
 import ./proofs/sums { Held, are_occupied, members, sum }
 import ./xormap { Entry, Place, is_only }
 
 // A bit vector, and the slots of the entries whose keys combine to it.
-pub data Row { bits: BitSet, slots: BitSet }
+pub data Row { bits: FlooredSet, slots: FlooredSet }
 
 pub fn Row.first_bit(self) -> Size? { @bits.first_from(0) }
 
 // Whether the row has no bit but its pivot. A combination of several rows has several pivots, so
 // this is the only way for a single bit to be known.
 fn Row.is_solved(self, pivot: Size) -> Bool {
-  claim result == is_only(@bits, pivot)
+  claim result == is_only(@bits.set, pivot)
 
   @bits.first_from(pivot + 1) is none and @first_bit() == pivot
 }
@@ -47,7 +48,7 @@ pub fn Echelon.reduce(self, key: BitSet) -> Row {
   claim result.is_rest_of(key, @held)
   claim every pivot, _ in @rows { not result.bits.has(pivot) }
 
-  var rest = Row { bits: key, slots: BitSet.new() }
+  var rest = Row { bits: FlooredSet.new(key), slots: FlooredSet.new() }
   proof key_is_its_own_rest(rest, key, @held)
 
   // A row has no pivot but its own, so the key's own bits say which rows are needed.
@@ -148,7 +149,7 @@ pub fn Echelon.add(
   claim are_distinct(result)
 
   // A set keeps the room for bits that it has lost, and passes it on, so the row gets a new one.
-  var added = Row { bits: BitSet.of(rest.bits.list()), slots: rest.slots }
+  var added = Row { bits: FlooredSet.new(BitSet.of(rest.bits.list())), slots: rest.slots }
   added.slots.add(slot)
   @held = proof_only(@held.with_entry(slot, entry))
   proof rest_becomes_sum(added, old rest, old @held, slot, entry)
@@ -189,7 +190,7 @@ pub fn Echelon.add(
 
 // Puts another entry in a slot. It's the exclusive-or of the slot's old entry and those in the
 // other slots given, so each row that cites the slot has those toggled.
-pub fn Echelon.substitute(edit self, slot: Size, others: BitSet, entry: ProofOnly<Entry>) {
+pub fn Echelon.substitute(edit self, slot: Size, others: FlooredSet, entry: ProofOnly<Entry>) {
   proved require sums.can_replace(@held, slot, others, entry)
   claim identical(@held, (old @held).with_entry(slot, entry))
   claim @rows.size == old @rows.size
@@ -220,7 +221,7 @@ pub fn Echelon.revalue(edit self, slot: Size, entry: ProofOnly<Entry>) {
 }
 
 // Makes a set of slots combine to what it did before this slot's entry was substituted.
-pub fn recite(edit slots: BitSet, slot: Size, others: BitSet) {
+pub fn recite(edit slots: FlooredSet, slot: Size, others: FlooredSet) {
   claim sums.is_recited(slots, old slots, slot, others)
 
   if slots.has(slot) { slots.toggle_all(others) }
@@ -282,7 +283,7 @@ pub spec fn are_reduced(rows: Map<Size, Row>) -> Bool {
 }
 
 // No bit's position has more binary digits than this one's, so none is as much as twice as high.
-pub spec fn is_near_top(pivot: Size, bits: BitSet) -> Bool {
+pub spec fn is_near_top(pivot: Size, bits: FlooredSet) -> Bool {
   every bit: Size {
     if bits.has(bit) { bit.bit_width() <= pivot.bit_width() }
   }
@@ -320,7 +321,7 @@ pub spec fn has_no_pivot(rows: Map<Size, Row>, held: Held, picks: SpecSet<Int>) 
 }
 
 pub spec fn solves(rows: Map<Size, Row>, bit: Size) -> Bool {
-  rows.get(bit) is some(row) and is_only(row.bits, bit)
+  rows.get(bit) is some(row) and is_only(row.bits.set, bit)
 }
 
 pub spec fn are_distinct(bits: [Size]) -> Bool {

@@ -18,6 +18,7 @@ part proofs/correcting
 
 import bitset { BitSet }
 import ./echelon { Echelon, Row, are_distinct }
+import ./floored_set { FlooredSet }
 import ./independent_keys { IndependentKeys }
 import ./proofs/sums { Held, are_occupied, members, sum }
 
@@ -82,7 +83,7 @@ pub type XorMap {
   // and is reused after a removal, so that sets of slots don't grow as ids do.
   basis: List<Id?>,
   // The other entries, each with the slots of those that combine to it.
-  spares: Map<Id, BitSet>,
+  spares: Map<Id, FlooredSet>,
   echelon: Echelon,
   // The keys of the entries that retiring stored.
   replacement_keys: IndependentKeys,
@@ -269,7 +270,7 @@ fn XorMap.add_to_basis(
   (id, solved)
 }
 
-fn XorMap.add_spare(edit self, take entry: Entry, take slots: BitSet) -> Id {
+fn XorMap.add_spare(edit self, take entry: Entry, take slots: FlooredSet) -> Id {
   proved require entry.value.size == @value_size and is_sum_of(entry, slots, @echelon.held)
   claim @has_gained(old self, result, old entry.key, old entry.value)
   claim @entries.size == old @entries.size + 1
@@ -435,7 +436,7 @@ pub fn XorMap.remove(edit self, id: Id) -> Entry? {
 
 // Takes out a spare that uses the slot, to be its next entry, and returns it with its other slots.
 // The slot's old entry is the exclusive-or of all those, so the spares that used it now use them.
-fn take_heir(edit spares: Map<Id, BitSet>, slot: Size) -> (Id, BitSet)? {
+fn take_heir(edit spares: Map<Id, FlooredSet>, slot: Size) -> (Id, FlooredSet)? {
   claim match result {
     none => identical(spares, old spares) and every _, slots in spares { not slots.has(slot) }
     some((heir, others)) => is_newest_using(old spares, slot, heir)
@@ -454,7 +455,7 @@ fn take_heir(edit spares: Map<Id, BitSet>, slot: Size) -> (Id, BitSet)? {
 
 // Any spare that uses the slot could take it. The newest suits callers who remove their oldest
 // entries, since it puts off the next of these searches for longest.
-fn newest_spare_using(spares: Map<Id, BitSet>, slot: Size) -> Id? {
+fn newest_spare_using(spares: Map<Id, FlooredSet>, slot: Size) -> Id? {
   claim if result is some(id) { is_newest_using(spares, slot, id) }
   claim if result is none {
     every _, slots in spares { not slots.has(slot) }
@@ -625,7 +626,7 @@ internal fn occupy_slot(edit basis: List<Id?>, id: Id) -> Size {
   basis.size - 1
 }
 
-fn XorMap.answer(self, slots: BitSet) -> Answer {
+fn XorMap.answer(self, slots: FlooredSet) -> Answer {
   proved require are_occupied(@echelon.held, slots)
   claim result.value.size == @value_size and every id in result.sources { @entries.has(id) }
   claim every place: Place {

@@ -15,18 +15,18 @@ spec fn fills_slots(basis: [Id?], entries: Map<Id, Entry>, held: Held) -> Bool {
 }
 
 // The entries in these slots combine to this one's key and value.
-spec fn is_sum_of(entry: Entry, slots: BitSet, held: Held) -> Bool {
+spec fn is_sum_of(entry: Entry, slots: FlooredSet, held: Held) -> Bool {
   are_occupied(held, slots) and every place: Place {
     has_bit(entry.key, entry.value, place) == sum(held, members(slots), place)
   }
 }
 
 // The set is made of this slot and the others.
-spec fn is_split(slots: BitSet, slot: Size, others: BitSet) -> Bool {
+spec fn is_split(slots: FlooredSet, slot: Size, others: FlooredSet) -> Bool {
   slots.has(slot) and every each: Int { others.has(each) == (each != slot and slots.has(each)) }
 }
 
-spec fn is_newest_using(spares: Map<Id, BitSet>, slot: Size, newest: Id) -> Bool {
+spec fn is_newest_using(spares: Map<Id, FlooredSet>, slot: Size, newest: Id) -> Bool {
   spares.has(newest) and spares[newest].has(slot) and every id, slots in spares {
     if slots.has(slot) { id <= newest }
   }
@@ -34,7 +34,7 @@ spec fn is_newest_using(spares: Map<Id, BitSet>, slot: Size, newest: Id) -> Bool
 
 proof fn other_slot_keeps_spare(
   entry: Entry,
-  slots: BitSet,
+  slots: FlooredSet,
   held: Held,
   new_held: Held,
   slot: Size,
@@ -47,7 +47,13 @@ proof fn other_slot_keeps_spare(
   claim is_sum_of(entry, slots, new_held)
 }
 
-proof fn heir_can_replace(heir: Entry, slots: BitSet, others: BitSet, held: Held, slot: Size) {
+proof fn heir_can_replace(
+  heir: Entry,
+  slots: FlooredSet,
+  others: FlooredSet,
+  held: Held,
+  slot: Size,
+) {
   require slot < sums.slot_limit, is_sum_of(heir, slots, held), is_split(slots, slot, others)
   claim sums.can_replace(held, slot, others, heir)
 

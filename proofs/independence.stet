@@ -72,7 +72,7 @@ proof fn replacing_tells_apart(
   new_rows: Map<Size, Row>,
   held: Held,
   slot: Size,
-  others: BitSet,
+  others: FlooredSet,
   entry: Entry,
 ) {
   spec new_held = held.with_entry(slot, entry)

@@ -2,7 +2,7 @@
 part of echelon
 
 proof fn key_is_its_own_rest(rest: Row, key: BitSet, held: Held) {
-  require identical(rest.bits, key), every slot: Int { not rest.slots.has(slot) }
+  require identical(rest.bits.set, key), every slot: Int { not rest.slots.has(slot) }
   claim rest.is_rest_of(key, held)
 }
 

@@ -1,6 +1,6 @@
 // Defines the exclusive-or of the entries in a set of slots, one bit at a time, and proves how it
 // changes with the slots and the entries. None of this is compiled.
-import bitset { BitSet }
+import ../floored_set { FlooredSet }
 import ../xormap { Entry, Place, has_bit }
 
 // The entry in each occupied slot.
@@ -24,7 +24,7 @@ pub spec fn sum(held: Held, picks: SpecSet<Int>, place: Place) -> Bool {
   sum_below(held, picks, slot_limit, place)
 }
 
-pub spec fn members(slots: BitSet) -> SpecSet<Int> {
+pub spec fn members(slots: FlooredSet) -> SpecSet<Int> {
   opaque
 
   claim every slot: Int { result.has(slot) == slots.has(slot) }
@@ -40,7 +40,7 @@ pub spec fn toggled(a: SpecSet<Int>, b: SpecSet<Int>) -> SpecSet<Int> {
   a.difference(b).union(b.difference(a))
 }
 
-pub spec fn are_occupied(held: Held, slots: BitSet) -> Bool {
+pub spec fn are_occupied(held: Held, slots: FlooredSet) -> Bool {
   every slot: Int {
     if slots.has(slot) { held.has(slot) }
   }
@@ -133,7 +133,7 @@ proof fn differs_below(
 }
 
 // The entry is the exclusive-or of those in this slot and the others, so it can take the slot.
-pub spec fn can_replace(held: Held, slot: Size, others: BitSet, entry: Entry) -> Bool {
+pub spec fn can_replace(held: Held, slot: Size, others: FlooredSet, entry: Entry) -> Bool {
   slot < slot_limit
     and held.has(slot)
     and not others.has(slot)
@@ -144,7 +144,12 @@ pub spec fn can_replace(held: Held, slot: Size, others: BitSet, entry: Entry) ->
     }
 }
 
-pub spec fn is_recited(after: BitSet, before: BitSet, slot: Size, others: BitSet) -> Bool {
+pub spec fn is_recited(
+  after: FlooredSet,
+  before: FlooredSet,
+  slot: Size,
+  others: FlooredSet,
+) -> Bool {
   every each: Int {
     after.has(each) == (before.has(each) != (before.has(slot) and others.has(each)))
   }
@@ -153,10 +158,10 @@ pub spec fn is_recited(after: BitSet, before: BitSet, slot: Size, others: BitSet
 pub proof fn replacing_keeps_sum(
   held: Held,
   slot: Size,
-  others: BitSet,
+  others: FlooredSet,
   entry: Entry,
-  before: BitSet,
-  after: BitSet,
+  before: FlooredSet,
+  after: FlooredSet,
 ) {
   require can_replace(held, slot, others, entry), is_recited(after, before, slot, others)
   claim every place: Place {
