@@ -77,6 +77,8 @@ WrongValueSize is Shown {
 pub type XorMap {
   pub readonly value_size: Size,
   entries: Map<Id, Entry>,
+  // Where each entry's bits lie, so that a search for one can pass over most keys unread.
+  extents: Map<Id, Extent>,
   // How many entries have ever been stored, which is also the next one's id.
   stored_count: Size,
   // The entries that answers cite, whose keys are independent. A position here is called a slot,
@@ -96,6 +98,16 @@ pub type XorMap {
     @entries.has(id) and is_sum_of(@entries[id], slots, @echelon.held)
   }
 
+// The positions from a key's lowest bit up to its highest.
+data Extent { lowest: Size, highest: Size }
+
+fn Extent.of(key: Bits) -> Extent {
+  bits = key.list()
+  Extent { lowest: bits.first() else 0, highest: bits.last() else 0 }
+}
+
+fn Extent.covers(self, bit: Int) -> Bool { @lowest <= bit <= @highest }
+
 // Returns an empty map, each of whose values will have this many bytes.
 pub fn XorMap.new(value_size: Size) -> XorMap {
   claim never panics
@@ -105,6 +117,7 @@ pub fn XorMap.new(value_size: Size) -> XorMap {
   XorMap {
     value_size,
     entries: Map(),
+    extents: Map(),
     stored_count: 0,
     basis: [],
     spares: Map(),
@@ -262,6 +275,7 @@ fn XorMap.add_to_basis(
   id = next_id(edit @stored_count)
   slot = occupy_slot(edit @basis, id)
   solved = @echelon.add(slot, rest, pivot, proof_only(entry))
+  @extents[id] = Extent.of(entry.key)
   @entries[id] = entry
   prove every spare, slots in @spares { is_sum_of(@entries[spare], slots, @echelon.held) } by {
     other_slot_keeps_spare(@entries[spare], slots, old @echelon.held, @echelon.held, slot)
@@ -277,6 +291,7 @@ fn XorMap.add_spare(edit self, take entry: Entry, take slots: FlooredSet) -> Id 
 
   id = next_id(edit @stored_count)
   @spares[id] = slots
+  @extents[id] = Extent.of(entry.key)
   @entries[id] = entry
   id
 }
@@ -405,6 +420,7 @@ pub fn XorMap.remove(edit self, id: Id) -> Entry? {
 
   proof stands_in_by_slot(self, id)
   entry = try @entries.swap_remove(id)
+  @extents.swap_remove(id)
   @replacement_keys.remove(id)
   if @spares.swap_remove(id) is not none { return entry }
 
@@ -498,12 +514,15 @@ const few_bits = 64
 fn XorMap.ids_having(self, bits: Bits) -> List<Id> {
   claim @are_leaving(bits, result)
 
-  // `has_any` reads a whole key, which in a large window takes far longer than testing a few bits.
-  few = if bits.count() <= few_bits { bits.list() } else { none }
-  ids = @entries.filter_map((id, entry) => {
-    has_one = few?.any(bit => entry.key.has(bit)) else entry.key.has_any(bits)
-    if has_one { id } else { none }
-  })
+  ids = if bits.count() <= few_bits {
+    // `has_any` reads a whole key, which in a large window takes far longer than testing each bit.
+    few = bits.list()
+    @extents.filter_map((id, extent) => {
+      if few.any(bit => extent.covers(bit) and @entries[id].key.has(bit)) { id } else { none }
+    })
+  } else {
+    @entries.filter_map((id, entry) => if entry.key.has_any(bits) { id } else { none })
+  }
 
   proof distinct_ids_ascend(ids)
   ids.sorted()

@@ -198,11 +198,11 @@ fn mixed_stream() {
 }
 
 // Each packet comes alone, so retiring its position removes just that entry.
-fn plain_stream(window: Size, count: Size) {
+fn plain_stream(window: Size) {
   var map = XorMap.new(1)
   for n in 0..window { send(edit map, window, [n]) }
-  timed("stream {count} packets on {window} positions", () => {
-    for n in window..window + count {
+  timed("stream a lap of single packets on {window} positions", () => {
+    for n in window..2 * window {
       retirement = make_room(edit map, window, n)
       check(retirement.removed == [Id(n - window)], "just the old packet leaves")
       check(retirement.replacements.is_empty(), "nothing replaces it")
@@ -224,5 +224,5 @@ fn main() {
   long_chain(4096)
   sliding_window(300_000, 100_000)
   mixed_stream()
-  plain_stream(16_384, 4096)
+  plain_stream(16_384)
 }

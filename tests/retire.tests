@@ -155,6 +155,13 @@ test "retiring bits that no entry has does nothing, and a lone entry isn't repla
   expect put(edit map, [1], 0x07) == :new(2, [known(1, 0x07)])
 }
 
+test "few bits or many are retired alike, at a key's ends or between them" {
+  var map = map_of([([3, 70, 200], 0x01), ([4, 199], 0x02), ([], 0x00)])
+  var bits = Bits.of([0, each(3, 70, 200)])
+  _ = bits.add_range(1000, 1000 + each(0, 62, 63, 5000))
+  expect map.retire(bits).removed == [0]
+}
+
 test "a bit that a key or the retired set only used to have doesn't count" {
   var map = map_of([([5000], 0x01)]), bits = Bits.of([3, 5000])
   bits.remove(5000)
