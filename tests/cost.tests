@@ -328,6 +328,26 @@ test "a bit that's never retired doesn't make a stream grow" {
   expect map.get(Bits.of([8]))?.value == [0x55]
 }
 
+// This is test/scale.stet's mixed stream on a smaller window, since only a test can count its work.
+test "a stream of mixes from across the window takes level work" {
+  set_time_limit(120s)
+  window = 128
+  var map = full_window(window, :singles), work = List<Int>()
+  for lap in 0..10 {
+    start = steps_so_far()
+    for n in window + 2000 * lap..window + 2000 * (lap + 1) {
+      expect map.retire(Bits.of([n % window])).known.size == 1
+      for back in [61, 64 + n * n % 1_000_003 % 64] {
+        _ = map.insert(Bits.of([(n - back) % window, n % window]), [])
+      }
+    }
+
+    work.push(steps_so_far() - start)
+  }
+
+  expect work[2..].all(each => each <= work[1] + work[1] / 4)
+}
+
 // An inserted mix leaves within one round of the positions, and whatever else the map keeps can't
 // outnumber its rank. Nothing here depends on which mixes are sent. The bits above the window are
 // never retired.
