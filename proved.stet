@@ -11,6 +11,15 @@ pub proof fn independent_entries_never_cancel(map: XorMap, ids: [Id], key: Bits)
   xormap.nothing_cancels(map, ids)
 }
 
+// No combination of the replacements cancels out.
+pub proof fn replacements_never_cancel(map: XorMap, ids: [Id], key: Bits) {
+  require ids.size > 0, is_ascending(ids), map.gives_key(ids, key)
+  require every id in ids { map.is_replacement(id) }
+  claim any bit: Int { key.has(bit) }
+
+  xormap.no_replacements_cancel(map, ids)
+}
+
 // An entry that's stored is read back as it was given.
 pub fn insert_then_get(edit map: XorMap, key: Bits, value: [u8]) -> (Insertion, Answer?) {
   claim fails == (value.size != old map.value_size)
@@ -118,15 +127,18 @@ pub fn get_around_retire(edit map: XorMap, bits: Bits, key: Bits) -> (Answer?, A
   (first, second)
 }
 
-// Retiring costs no redundancy. This removes the same entries from a map, and from a copy of it
-// whose bits have been retired.
+// Retiring costs the inserted entries no backup. This removes the same ones from a map, and from a
+// copy of it whose bits have been retired.
 pub fn remove_with_and_without_retiring(
   edit map: XorMap,
   bits: Bits,
   stayed: [Id],
   key: Bits,
 ) -> (Answer?, Answer?) {
-  proved require every id in stayed { map.entry(id) is not none and not map.leaves(bits, id) }
+  proved require every id in stayed {
+    map.entry(id) is not none and not map.is_replacement(id) and not map.leaves(bits, id)
+  }
+
   claim map.has_replaced(old map, stayed, []) and result.0 == map.get(key)
   claim if key.has_any(bits) { result.1 is none } else { result.1?.value == result.0?.value }
 

@@ -98,10 +98,16 @@ pub type XorMap {
     @entries.has(id) and is_sum_of(@entries[id], slots, @echelon.held)
   }
 
+  claim every id: Id { @extents.has(id) == @entries.has(id) }
+  claim every id, entry in @entries { @extents[id].covers_all(entry.key) }
+  claim @replacement_keys.belong_to(@entries)
+
 // The positions from a key's lowest bit up to its highest.
 data Extent { lowest: Size, highest: Size }
 
 fn Extent.of(key: Bits) -> Extent {
+  claim result.covers_all(key)
+
   bits = key.list()
   Extent { lowest: bits.first() else 0, highest: bits.last() else 0 }
 }
@@ -515,11 +521,7 @@ fn XorMap.ids_having(self, bits: Bits) -> List<Id> {
   claim @are_leaving(bits, result)
 
   ids = if bits.count() <= few_bits {
-    // `has_any` reads a whole key, which in a large window takes far longer than testing each bit.
-    few = bits.list()
-    @extents.filter_map((id, extent) => {
-      if few.any(bit => extent.covers(bit) and @entries[id].key.has(bit)) { id } else { none }
-    })
+    @ids_having_few(bits.list())
   } else {
     @entries.filter_map((id, entry) => if entry.key.has_any(bits) { id } else { none })
   }
@@ -528,9 +530,42 @@ fn XorMap.ids_having(self, bits: Bits) -> List<Id> {
   ids.sorted()
 }
 
+// `has_any` reads a whole key, which in a large window takes far longer than testing a few bits.
+fn XorMap.ids_having_few(self, bits: [Size]) -> List<Id> {
+  claim every id: Id {
+    result.has(id) == (@entries.get(id) is some(entry) and any bit in bits { entry.key.has(bit) })
+  }
+
+  claim every i in 0..result.size {
+    every j in 0..i { result[j] != result[i] }
+  }
+
+  var ids = List<Id>()
+  for id, extent in @extents {
+    invariant every each: Id {
+      ids.has(each)
+        == (not _rest.has(each)
+          and @entries.get(each) is some(entry)
+          and any bit in bits { entry.key.has(bit) })
+    }
+
+    invariant every i in 0..ids.size {
+      every j in 0..i { ids[j] != ids[i] }
+    }
+
+    prove every bit in bits {
+      if @entries[id].key.has(bit) { extent.covers(bit) }
+    }
+
+    if bits.any(bit => extent.covers(bit) and @entries[id].key.has(bit)) { ids.push(id) }
+  }
+
+  ids
+}
+
 // Returns the entries that it took out.
 internal fn XorMap.remove_all(edit self, ids: [Id]) -> Map<Id, Entry> {
-  claim @has_replaced(old self, ids, [])
+  claim @has_replaced(old self, ids, []) and (old self).has_entries_of(result, ids)
   claim if is_ascending(ids) and (every id in ids { (old @entries).has(id) }) {
     @entries.size == old @entries.size - ids.size
   }
@@ -539,13 +574,15 @@ internal fn XorMap.remove_all(edit self, ids: [Id]) -> Map<Id, Entry> {
 
   var taken = Map<Id, Entry>()
   for at, id in ids {
-    invariant @has_replaced(old self, ids[..at], [])
+    invariant @has_replaced(old self, ids[..at], []) and (old self).has_entries_of(taken, ids[..at])
     invariant if is_ascending(ids) and (every each in ids { (old @entries).has(each) }) {
       @entries.size == old @entries.size - at
     }
 
+    invariant every each, _ in taken { ids[..at].has(each) }
     invariant if at == 0 { identical(self, old self) }
 
+    prove if not @entries.has(id) { ids[..at].has(id) or not (old @entries).has(id) }
     taken[id] = @remove(id) else continue
   }
 
@@ -560,14 +597,40 @@ fn XorMap.add_replacements(
   taken: Map<Id, Entry>,
   before: ProofOnly<XorMap>,
 ) -> List<Replacement> {
+  proved require before.are_leaving(bits, leaving) and before.has_entries_of(taken, leaving)
+  proved require @has_replaced(before, leaving, [])
+  claim @has_replaced(before, leaving, result)
+  claim before.are_all_recipes(bits, leaving, result.map(each => each.sources))
+  claim @entries.size == old @entries.size + result.size and result.size <= leaving.size
+  claim if result.size == 0 { identical(self, old self) }
+
   var parts = XorMap.new(0), replacements = List<Replacement>()
   for at in 0..leaving.size {
-    sources = next_recipe(edit parts, bits, leaving, at, taken, before) else continue
-    key = combine_keys(taken, sources)
-    if @replacement_keys.combine_to(key) { continue }
+    // `parts` has the retired bits of each entry that's older than this one.
+    invariant parts.has_parts(before, bits, leaving[..at])
 
-    value = combine_values(taken, sources, @value_size)
-    replacements.push(Replacement { id: @add_replacement(Entry { key, value }), sources })
+    // Every entry so far follows from the earlier map, so the next one can't contradict them.
+    invariant @has_replaced(before, leaving, replacements)
+    invariant before.are_all_recipes(bits, leaving[..at], replacements.map(each => each.sources))
+    invariant @entries.size == old @entries.size + replacements.size and replacements.size <= at
+    invariant if replacements.size == 0 { identical(self, old self) }
+
+    sources = next_recipe(edit parts, bits, leaving, at, taken, before) else continue
+
+    spec recipes = replacements.map(each => each.sources)
+    spec recipe = sources
+    proof recipes_come_before(before, bits, leaving, at, recipes)
+    id = @add_replacement(
+      sources,
+      taken,
+      before,
+      proof_only(bits),
+      proof_only(leaving),
+      proof_only(replacements),
+    ) else continue
+    proof kept_recipe_joins(before, bits, leaving, at, recipes, sources)
+    replacements.push(Replacement { id, sources })
+    prove replacements.map(each => each.sources) == recipes + [recipe]
   }
 
   replacements
@@ -585,6 +648,7 @@ fn next_recipe(
   before: ProofOnly<XorMap>,
 ) -> List<Id>? {
   proved require before.are_leaving(bits, leaving) and at < leaving.size
+  proved require before.has_entries_of(taken, leaving)
   proved require parts.has_parts(before, bits, leaving[..at])
   claim never panics except [ids_have_run_out]
   claim terminates
@@ -612,7 +676,39 @@ fn next_recipe(
   sources
 }
 
-fn XorMap.add_replacement(edit self, take entry: Entry) -> Id {
+// Stores the exclusive-or of these sources, or returns none if the map's replacements combine to
+// its key, as they always do to a key with no bits.
+fn XorMap.add_replacement(
+  edit self,
+  sources: [Id],
+  taken: Map<Id, Entry>,
+  before: ProofOnly<XorMap>,
+  bits: ProofOnly<Bits>,
+  leaving: ProofOnly<List<Id>>,
+  earlier: ProofOnly<List<Replacement>>,
+) -> Id? {
+  spec recipes = earlier.map(each => each.sources)
+
+  proved require before.are_leaving(bits, leaving) and @has_replaced(before, leaving, earlier)
+  proved require before.has_entries_of(taken, sources) and before.is_recipe(bits, sources)
+  proved require every each in recipes { newest(each) < newest(sources) }
+  claim never panics except [ids_have_run_out]
+  claim terminates
+  claim (result is none) == before.is_surplus(bits, recipes, sources)
+  claim if result is some(id) {
+    @has_replaced(before, leaving, earlier + [Replacement { id, sources }])
+      and @entries.size == old @entries.size + 1
+  } else {
+    identical(self, old self)
+  }
+
+  proof taken_entries_combine(before, taken, sources)
+  key = combine_keys(taken, sources)
+  proof span_shows_surplus(self, before, bits, leaving, earlier, sources, key)
+  if @replacement_keys.combine_to(key) { return none }
+
+  entry = Entry { key, value: combine_values(taken, sources, @value_size) }
+  proof mix_agrees(self, before, leaving, earlier, sources, entry)
   id = @add_quietly(entry)
   @replacement_keys.add(id, @entries[id].key)
   id
@@ -624,6 +720,7 @@ fn XorMap.add_quietly(edit self, take entry: Entry) -> Id {
   proved require @agrees_with(entry)
   claim @has_gained(old self, result, old entry.key, old entry.value)
   claim @entries.size == old @entries.size + 1
+  claim identical(@replacement_keys, old @replacement_keys)
   claim every id: Id {
     @is_independent(id)
       == ((old self).is_independent(id) or (id == result and (old self).get(old entry.key) is none))
@@ -765,11 +862,12 @@ pub spec fn XorMap.combines_to(self, ids: [Id], key: Bits, value: [u8]) -> Bool 
   @gives_key(ids, key) and value.size == @value_size and values_combine_to(@entries, ids, value)
 }
 
-// The map has the entries that it had before, and this one under the next id.
+// The map has the entries that it had before, and this one under the next id, as an inserted one.
 pub spec fn XorMap.has_gained(self, before: XorMap, id: Id, key: Bits, value: [u8]) -> Bool {
   Int(id) == before.stored_count
     and @stored_count == before.stored_count + 1
     and not before.entries.has(id)
+    and not @is_replacement(id)
     and @entries.get(id) is some(entry)
     and identical(entry.key, key)
     and entry.value == value
@@ -777,19 +875,26 @@ pub spec fn XorMap.has_gained(self, before: XorMap, id: Id, key: Bits, value: [u
 }
 
 pub spec fn XorMap.keeps_all_but(self, before: XorMap, id: Id) -> Bool {
-  @value_size == before.value_size and every other: Id {
-    other == id or identical(@entries.get(other), before.entries.get(other))
-  }
+  @value_size == before.value_size and every other: Id { other == id or @keeps(before, other) }
 }
 
+pub spec fn XorMap.keeps(self, before: XorMap, id: Id) -> Bool {
+  identical(@entries.get(id), before.entries.get(id))
+    and @is_replacement(id) == before.is_replacement(id)
+}
+
+// The entry is in the map, and was stored by retiring.
+pub spec fn XorMap.is_replacement(self, id: Id) -> Bool { @replacement_keys.keys.has(id) }
+
 // This entry has the value, and the key that it had. No other entry, nor the next id, has changed,
-// and the same entries are independent.
+// and the same entries are independent, and replacements.
 pub spec fn XorMap.has_corrected(self, before: XorMap, id: Id, value: [u8]) -> Bool {
   before.entries.get(id) is some(was)
     and @entries.get(id) is some(entry)
     and identical(entry.key, was.key)
     and entry.value == value
     and @keeps_all_but(before, id)
+    and @is_replacement(id) == before.is_replacement(id)
     and @stored_count == before.stored_count
     and every each: Id { @is_independent(each) == before.is_independent(each) }
 }
@@ -913,30 +1018,47 @@ pub spec fn XorMap.mixed_bit(self, recipes: [List<Id>], bit: Int) -> Bool {
   recipes.count(ids => combined_bit(@entries, ids, :key_bit(bit))) % 2 == 1
 }
 
-// The chosen recipes are among these, come before this one, and combine to the same key as it does.
-pub spec fn XorMap.stand_for(self, chosen: ChosenRecipes, recipes: [List<Id>], ids: [Id]) -> Bool {
-  (every each in chosen.recipes { recipes.has(each) and newest(each) < newest(ids) })
-    and every bit: Int {
-      @mixed_bit(chosen.recipes, bit) == combined_bit(@entries, ids, :key_bit(bit))
-    }
+// The recipe is one of these that comes before `ids`, or is just a replacement that stays.
+pub spec fn XorMap.counts_against(
+  self,
+  bits: Bits,
+  recipes: [List<Id>],
+  ids: [Id],
+  recipe: List<Id>,
+) -> Bool {
+  (recipes.has(recipe) and newest(recipe) < newest(ids))
+    or (recipe.size == 1 and @is_replacement(recipe[0]) and not @leaves(bits, recipe[0]))
 }
 
-// Earlier replacements combine to this recipe's key. If that has no bits, it takes none of them.
-pub spec fn XorMap.is_surplus(self, recipes: [List<Id>], ids: [Id]) -> Bool {
+// The chosen recipes all count against this one, and combine to the same key as it does.
+pub spec fn XorMap.stand_for(
+  self,
+  bits: Bits,
+  chosen: ChosenRecipes,
+  recipes: [List<Id>],
+  ids: [Id],
+) -> Bool {
+  (every each in chosen.recipes { @counts_against(bits, recipes, ids, each) }) and every bit: Int {
+    @mixed_bit(chosen.recipes, bit) == combined_bit(@entries, ids, :key_bit(bit))
+  }
+}
+
+// Other replacements combine to this recipe's key. If that has no bits, it takes none of them.
+pub spec fn XorMap.is_surplus(self, bits: Bits, recipes: [List<Id>], ids: [Id]) -> Bool {
   opaque
-  any chosen: ChosenRecipes { @stand_for(chosen, recipes, ids) }
+  any chosen: ChosenRecipes { @stand_for(bits, chosen, recipes, ids) }
 }
 
 pub spec fn XorMap.is_dropped(self, bits: Bits, recipes: [List<Id>], id: Id) -> Bool {
   any ids: [Id] {
-    @is_recipe(bits, ids) and ids.last() == id and @is_surplus(recipes, ids)
+    @is_recipe(bits, ids) and ids.last() == id and @is_surplus(bits, recipes, ids)
   }
 }
 
 // There's a recipe for each of these entries that isn't a canceller or dropped, in the same order.
 pub spec fn XorMap.are_all_recipes(self, bits: Bits, leaving: [Id], recipes: [List<Id>]) -> Bool {
   (every ids in recipes {
-    @is_recipe(bits, ids) and not @is_surplus(recipes, ids) and leaving.has(newest(ids))
+    @is_recipe(bits, ids) and not @is_surplus(bits, recipes, ids) and leaving.has(newest(ids))
   })
     and (every at in 1..recipes.size { newest(recipes[at - 1]) < newest(recipes[at]) })
     and every id in leaving {
@@ -960,15 +1082,12 @@ pub spec fn XorMap.has_replaced(
     and @stored_count == before.stored_count + replacements.size
     and (every id: Id {
       if Int(id) < before.stored_count {
-        if removed.has(id) {
-          not @entries.has(id)
-        } else {
-          identical(@entries.get(id), before.entries.get(id))
-        }
+        if removed.has(id) { not @entries.has(id) } else { @keeps(before, id) }
       }
     })
     and every at, each in replacements {
       Int(each.id) == before.stored_count + at
+        and @is_replacement(each.id)
         and @entries.get(each.id) is some(entry)
         and before.combines_to(each.sources, entry.key, entry.value)
     }

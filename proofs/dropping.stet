@@ -1,13 +1,5 @@
-// Shows that retiring drops just the replacements that its earlier ones combine to.
+// Shows that retiring drops just the replacements that the other ones combine to.
 part of xormap
-
-// Entry n has the key that `recipes[n]` gives in the whole map.
-spec fn XorMap.has_keys(self, whole: XorMap, recipes: [List<Id>]) -> Bool {
-  @value_size == 0
-    and @stored_count == recipes.size
-    and (every number: Id { @entries.has(number) == (0 <= Int(number) < recipes.size) })
-    and every number, entry in @entries { whole.gives_key(recipes[Int(number)], entry.key) }
-}
 
 // Entries that have some recipes' keys combine as those recipes do.
 proof fn recipes_combine(whole: XorMap, map: XorMap, recipes: [List<Id>], ids: [Id]) {
@@ -26,27 +18,78 @@ proof fn recipes_combine(whole: XorMap, map: XorMap, recipes: [List<Id>], ids: [
   }
 }
 
-proof fn answer_shows_surplus(
-  whole: XorMap,
-  earlier: XorMap,
-  recipes: [List<Id>],
+// The replacement that was made from this recipe, or else the one that it names.
+spec fn made_from(replacements: [Replacement], recipe: List<Id>) -> Id {
+  replacements.first_where(each => each.sources == recipe)?.id else newest(recipe)
+}
+
+// The recipes that stand for another are all replacements by now, which combine to its key.
+proof fn chosen_recipes_are_replacements(
+  map: XorMap,
+  before: XorMap,
+  bits: Bits,
+  removed: [Id],
+  replacements: [Replacement],
+  chosen: ChosenRecipes,
+  recipe: [Id],
+) {
+  spec ids = chosen.recipes.map(each => made_from(replacements, each))
+
+  require before.are_leaving(bits, removed), map.has_replaced(before, removed, replacements)
+  require before.stand_for(bits, chosen, replacements.map(each => each.sources), recipe)
+
+  claim every id in ids { map.is_replacement(id) }
+  claim every bit: Int {
+    combined_bit(map.entries, ids, :key_bit(bit))
+      == combined_bit(before.entries, recipe, :key_bit(bit))
+  }
+
+  prove every at, id in ids {
+    map.is_replacement(id) and before.gives_key(chosen.recipes[at], map.entries[id].key)
+  }
+
+  recipes_combine(before, map, chosen.recipes, ids)
+}
+
+proof fn span_shows_surplus(
+  map: XorMap,
+  before: XorMap,
+  bits: Bits,
+  removed: [Id],
+  replacements: [Replacement],
   recipe: [Id],
   key: Bits,
-  found: Answer?,
 ) {
-  require earlier.has_keys(whole, recipes), whole.gives_key(recipe, key)
-  require earlier.is_answer(key, found), every each in recipes { newest(each) < newest(recipe) }
-  claim whole.is_surplus(recipes, recipe) == (found is not none)
+  spec recipes = replacements.map(each => each.sources)
+  spec keys = map.replacement_keys
 
-  if found is some(answer) {
-    cited = answer.sources.map(number => recipes[Int(number)])
-    recipes_combine(whole, earlier, cited, answer.sources)
+  require before.are_leaving(bits, removed), map.has_replaced(before, removed, replacements)
+  require before.gives_key(recipe, key), every each in recipes { newest(each) < newest(recipe) }
+
+  claim before.is_surplus(bits, recipes, recipe) == keys.spans(key)
+
+  if keys.spans(key) {
+    independent_keys.spanned_key_is_given(keys, map.entries, key)
+    prove every chosen: Chosen {
+      if keys.has_all(chosen.ids) and keys_combine_to(map.entries, chosen.ids, key) {
+        before.is_surplus(bits, recipes, recipe)
+      }
+    } by {
+      traced = chosen.ids.map(id => before.origins(replacements, id))
+      prove every at, id in chosen.ids {
+        before.counts_against(bits, recipes, recipe, traced[at])
+          and before.gives_key(traced[at], map.entries[id].key)
+      }
+
+      recipes_combine(before, map, traced, chosen.ids)
+      prove before.stand_for(bits, ChosenRecipes { recipes: traced }, recipes, recipe)
+    }
   } else {
-    prove every chosen: ChosenRecipes { not whole.stand_for(chosen, recipes, recipe) } by {
-      if whole.stand_for(chosen, recipes, recipe) {
-        numbers = chosen.recipes.map(each => Id(recipes.find(each) else 0))
-        recipes_combine(whole, earlier, chosen.recipes, numbers)
-        answer_covers(earlier, key, none, numbers)
+    prove every chosen: ChosenRecipes { not before.stand_for(bits, chosen, recipes, recipe) } by {
+      if before.stand_for(bits, chosen, recipes, recipe) {
+        chosen_recipes_are_replacements(map, before, bits, removed, replacements, chosen, recipe)
+        ids = chosen.recipes.map(each => made_from(replacements, each))
+        independent_keys.given_key_is_spanned(keys, map.entries, ids, key)
       }
     }
   }
@@ -65,9 +108,15 @@ proof fn recipes_come_before(
 }
 
 // Whether a recipe is surplus doesn't depend on those that come after it.
-proof fn later_recipe_is_no_help(map: XorMap, recipes: [List<Id>], later: List<Id>, recipe: [Id]) {
+proof fn later_recipe_is_no_help(
+  map: XorMap,
+  bits: Bits,
+  recipes: [List<Id>],
+  later: List<Id>,
+  recipe: [Id],
+) {
   require newest(recipe) <= newest(later)
-  claim map.is_surplus(recipes + [later], recipe) == map.is_surplus(recipes, recipe)
+  claim map.is_surplus(bits, recipes + [later], recipe) == map.is_surplus(bits, recipes, recipe)
 }
 
 proof fn kept_recipe_joins(
@@ -81,21 +130,28 @@ proof fn kept_recipe_joins(
   require is_ascending(leaving), at < leaving.size
   require map.are_all_recipes(bits, leaving[..at], recipes)
   require map.is_recipe(bits, recipe), recipe.last() == leaving[at]
-  require not map.is_surplus(recipes, recipe)
+  require not map.is_surplus(bits, recipes, recipe)
   claim map.are_all_recipes(bits, leaving[..at + 1], recipes + [recipe])
 
   all_ascend(leaving)
-  prove every ids in recipes + [recipe] { not map.is_surplus(recipes + [recipe], ids) } by {
-    later_recipe_is_no_help(map, recipes, recipe, ids)
+  prove every ids in recipes + [recipe] { not map.is_surplus(bits, recipes + [recipe], ids) } by {
+    later_recipe_is_no_help(map, bits, recipes, recipe, ids)
   }
 
   prove every ids: [Id] {
-    if newest(ids) <= newest(recipe) and map.is_surplus(recipes, ids) {
-      map.is_surplus(recipes + [recipe], ids)
+    if newest(ids) <= newest(recipe) and map.is_surplus(bits, recipes, ids) {
+      map.is_surplus(bits, recipes + [recipe], ids)
     }
   }
 
   prove every id in leaving[..at] {
     if map.is_dropped(bits, recipes, id) { map.is_dropped(bits, recipes + [recipe], id) }
   }
+}
+
+internal proof fn no_replacements_cancel(map: XorMap, ids: [Id]) {
+  require is_ascending(ids), ids.size > 0, every id in ids { map.is_replacement(id) }
+  claim any bit: Int { combined_bit(map.entries, ids, :key_bit(bit)) }
+
+  independent_keys.keys_never_cancel(map.replacement_keys, map.entries, ids)
 }

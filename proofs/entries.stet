@@ -21,6 +21,13 @@ spec fn is_sum_of(entry: Entry, slots: FlooredSet, held: Held) -> Bool {
   }
 }
 
+spec fn Extent.covers_all(self, key: Bits) -> Bool {
+  opaque
+  every bit: Int {
+    if key.has(bit) { @covers(bit) }
+  }
+}
+
 // The set is made of this slot and the others.
 spec fn is_split(slots: FlooredSet, slot: Size, others: FlooredSet) -> Bool {
   slots.has(slot) and every each: Int { others.has(each) == (each != slot and slots.has(each)) }

@@ -87,11 +87,9 @@ spec fn XorMap.are_cancellers(self, bits: Bits, ids: [Id]) -> Bool {
 // Entries of the map after retiring, and cancellers from the map before it.
 spec data Rewrite { kept: List<Id>, cancellers: List<Id> }
 
-// Together they give the same key as these old entries did, and use no other entry that stayed.
+// Together they give the same key as these old entries did, and use no other inserted entry.
 spec fn XorMap.is_rewrite(self, before: XorMap, bits: Bits, ids: [Id], rewrite: Rewrite) -> Bool {
-  (every id in rewrite.kept {
-    @entries.has(id) and (ids.has(id) or not before.entries.has(id))
-  })
+  (every id in rewrite.kept { @entries.has(id) and (ids.has(id) or @is_replacement(id)) })
     and before.are_cancellers(bits, rewrite.cancellers)
     and every bit: Int {
       combined_bit(before.entries, ids, :key_bit(bit))
@@ -104,10 +102,10 @@ spec fn XorMap.can_rewrite(self, before: XorMap, bits: Bits, ids: [Id]) -> Bool 
   any rewrite: Rewrite { @is_rewrite(before, bits, ids, rewrite) }
 }
 
-// `kept` is the recipe's replacement, or the earlier ones that it was dropped for.
+// `kept` is the recipe's replacement, or the other ones that it was dropped for.
 proof fn recipe_rewrites(map: XorMap, before: XorMap, bits: Bits, recipe: [Id], kept: [Id]) {
   require before.is_recipe(bits, recipe)
-  require every id in kept { map.entries.has(id) and not before.entries.has(id) }
+  require every id in kept { map.is_replacement(id) }
   require every bit: Int {
     combined_bit(map.entries, kept, :key_bit(bit))
       == combined_bit(before.entries, recipe, :key_bit(bit))
@@ -129,16 +127,21 @@ proof fn surplus_rewrites(
 ) {
   spec recipes = retirement.replacements.map(each => each.sources)
 
+  require before.are_leaving(bits, retirement.removed)
   require map.has_replaced(before, retirement.removed, retirement.replacements)
-  require before.is_recipe(bits, recipe), before.is_surplus(recipes, recipe)
+  require before.is_recipe(bits, recipe), before.is_surplus(bits, recipes, recipe)
 
   claim map.can_rewrite(before, bits, [newest(recipe)])
 
   prove every chosen: ChosenRecipes {
-    if before.stand_for(chosen, recipes, recipe) { map.can_rewrite(before, bits, [newest(recipe)]) }
+    if before.stand_for(bits, chosen, recipes, recipe) {
+      map.can_rewrite(before, bits, [newest(recipe)])
+    }
   } by {
-    kept = chosen.recipes.map(each => retirement.replacements[recipes.find(each) else 0].id)
-    recipes_combine(before, map, chosen.recipes, kept)
+    kept = chosen.recipes.map(each => made_from(retirement.replacements, each))
+    chosen_recipes_are_replacements(
+      map, before, bits, retirement.removed, retirement.replacements, chosen, recipe,
+    )
     recipe_rewrites(map, before, bits, recipe, kept)
   }
 }
@@ -159,7 +162,7 @@ proof fn entry_rewrites(map: XorMap, before: XorMap, bits: Bits, retirement: Ret
     prove every recipe: [Id] {
       if before.is_recipe(bits, recipe)
           and recipe.last() == id
-          and before.is_surplus(recipes, recipe) {
+          and before.is_surplus(bits, recipes, recipe) {
         map.can_rewrite(before, bits, [id])
       }
     } by {
@@ -230,7 +233,8 @@ proof fn nothing_else_is_lost(
   ids: [Id],
   key: Bits,
 ) {
-  require map.has_retired(before, bits, retirement), every id in gone { before.entries.has(id) }
+  require map.has_retired(before, bits, retirement)
+  require every id in gone { before.entries.has(id) and not before.is_replacement(id) }
   require before.gives_key(ids, key), before.cancels(bits, ids), are_apart(ids, gone)
   claim map.gives_without(gone, key)
 
@@ -274,7 +278,7 @@ proof fn removals_leave_others(fewer: XorMap, map: XorMap, gone: [Id], ids: [Id]
   if ids.size > 0 { removals_leave_others(fewer, map, gone, ids[..ids.size - 1]) }
 }
 
-// `retired` and `plain` are `map` and `before` without some entries that stayed.
+// `retired` and `plain` are `map` and `before` without some inserted entries that stayed.
 internal proof fn answers_agree(
   map: XorMap,
   before: XorMap,
@@ -288,7 +292,10 @@ internal proof fn answers_agree(
   plain_answer: Answer?,
 ) {
   require map.has_retired(before, bits, retirement)
-  require every id in gone { before.entries.has(id) and not before.leaves(bits, id) }
+  require every id in gone {
+    before.entries.has(id) and not before.is_replacement(id) and not before.leaves(bits, id)
+  }
+
   require retired.has_replaced(map, gone, []), plain.has_replaced(before, gone, [])
   require retired.is_answer(key, retired_answer), plain.is_answer(key, plain_answer)
   claim if any bit: Int { bits.has(bit) and key.has(bit) } {
@@ -320,6 +327,7 @@ internal proof fn answers_agree(
         retired_answer is not none
       }
     } by {
+      removals_leave_others(retired, map, gone, chosen.ids)
       answer_covers(retired, key, retired_answer, chosen.ids)
     }
   }

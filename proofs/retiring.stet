@@ -1,6 +1,21 @@
 // Shows that retiring finds the cancellers, and that no replacement is contradictory.
 part of xormap
 
+// `taken` has the map's entries for these ids.
+internal spec fn XorMap.has_entries_of(self, taken: Map<Id, Entry>, ids: [Id]) -> Bool {
+  every id in ids { identical(taken.get(id), @entries.get(id)) }
+}
+
+proof fn taken_entries_combine(map: XorMap, taken: Map<Id, Entry>, ids: [Id]) {
+  require map.has_entries_of(taken, ids)
+  decreases ids.size
+  claim every place: Place {
+    combined_bit(taken, ids, place) == combined_bit(map.entries, ids, place)
+  }
+
+  if ids.size > 0 { taken_entries_combine(map, taken, ids[..ids.size - 1]) }
+}
+
 // Entry n has just the retired bits of `leaving[n]`, and is only independent if that's a canceller.
 spec fn XorMap.has_parts(self, whole: XorMap, bits: Bits, leaving: [Id]) -> Bool {
   @value_size == 0
