@@ -4,9 +4,7 @@ part proofs/spanning
 
 import ./echelon { Echelon, Row }
 import ./proofs/sums { members, sum }
-import ./xormap {
-  Bits, Chosen, Entry, Id, combined_bit, is_ascending, keys_combine_to, occupy_slot,
-}
+import ./xormap { Bits, Chosen, Entry, Id, combined_bit, keys_combine_to, occupy_slot }
 
 pub type IndependentKeys {
   // The entry in each slot, as in the map's `basis`.

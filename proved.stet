@@ -20,6 +20,20 @@ pub proof fn replacements_never_cancel(map: XorMap, ids: [Id], key: Bits) {
   xormap.no_replacements_cancel(map, ids)
 }
 
+// There are never more replacements than the rank. This counts them by removing all the others.
+pub fn count_replacements(edit map: XorMap, inserted: [Id]) -> Size {
+  proved require every id: Id {
+    inserted.has(id) == (map.entry(id) is not none and not map.is_replacement(id))
+  }
+
+  claim every id: Id { (map.entry(id) is not none) == (old map).is_replacement(id) }
+  claim result == map.size() and result <= (old map).rank()
+
+  _ = map.remove_all(inserted)
+  proof xormap.replacements_alone_are_independent(map)
+  map.size()
+}
+
 // An entry that's stored is read back as it was given.
 pub fn insert_then_get(edit map: XorMap, key: Bits, value: [u8]) -> (Insertion, Answer?) {
   claim fails == (value.size != old map.value_size)

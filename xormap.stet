@@ -417,6 +417,7 @@ pub fn XorMap.remove(edit self, id: Id) -> Entry? {
   claim @keeps_all_but(old self, id) and @stored_count == old @stored_count
   claim if result is none { identical(self, old self) }
   claim if result is not none { @entries.size == old @entries.size - 1 }
+  claim @echelon.rows.size <= old @echelon.rows.size
 
   // The other independent entries stay so, and only the heir joins them, if there is one.
   claim every other: Id {
@@ -571,6 +572,7 @@ internal fn XorMap.remove_all(edit self, ids: [Id]) -> Map<Id, Entry> {
   }
 
   claim if ids.size == 0 { identical(self, old self) }
+  claim @rank() <= (old self).rank()
 
   var taken = Map<Id, Entry>()
   for at, id in ids {
@@ -580,6 +582,7 @@ internal fn XorMap.remove_all(edit self, ids: [Id]) -> Map<Id, Entry> {
     }
 
     invariant every each, _ in taken { ids[..at].has(each) }
+    invariant @echelon.rows.size <= old @echelon.rows.size
     invariant if at == 0 { identical(self, old self) }
 
     prove if not @entries.has(id) { ids[..at].has(id) or not (old @entries).has(id) }

@@ -153,5 +153,20 @@ internal proof fn no_replacements_cancel(map: XorMap, ids: [Id]) {
   require is_ascending(ids), ids.size > 0, every id in ids { map.is_replacement(id) }
   claim any bit: Int { combined_bit(map.entries, ids, :key_bit(bit)) }
 
+  all_ascend(ids)
   independent_keys.keys_never_cancel(map.replacement_keys, map.entries, ids)
+}
+
+// Otherwise a spare would cancel out with the entries in its slots.
+internal proof fn replacements_alone_are_independent(map: XorMap) {
+  require every id, _ in map.entries { map.is_replacement(id) }
+  claim map.size() == map.rank()
+
+  if map.spares.keys().first() is some(spare) {
+    picks = members(map.spares[spare])
+    ids = map.ids_in(picks, map.basis.size)
+    ids_in_slots(map, picks, picks, map.basis.size)
+    joined_ids_combine(map.entries, ids, [spare])
+    independent_keys.keys_never_cancel(map.replacement_keys, map.entries, ids + [spare])
+  }
 }

@@ -137,7 +137,8 @@ proof fn unlisted_id_is_not_picked(keys: IndependentKeys, ids: [Id], id: Id, slo
 
 // If some of the keys canceled out, they'd have no pivot, though they pick the last one's slot.
 pub proof fn keys_never_cancel(keys: IndependentKeys, entries: Map<Id, Entry>, ids: [Id]) {
-  require keys.belong_to(entries), keys.has_all(ids), is_ascending(ids), ids.size > 0
+  require keys.belong_to(entries), keys.has_all(ids)
+  require ids.size > 0, not ids[..ids.size - 1].has(ids[ids.size - 1])
   claim any bit: Int { combined_bit(entries, ids, :key_bit(bit)) }
 
   last = ids[ids.size - 1]
