@@ -164,7 +164,6 @@ pub fn Echelon.add(
       }
     }
 
-    invariant are_distinct(solved)
     invariant every each: Size {
       solved.has(each)
         == (solves(@rows, each) and not _rest.has(each) and (old @rows)[each].bits.has(pivot))

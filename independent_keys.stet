@@ -55,7 +55,6 @@ pub fn IndependentKeys.add(edit self, id: Id, key: Bits) {
   claim identical(@keys, (old @keys).with_entry(id, key))
 
   rest = @echelon.reduce(key)
-  proof rest_shows_span(self, key, rest)
   pivot = @echelon.choose_pivot(rest) else panic("the other keys leave some of its bits")
   slot = occupy_slot(edit @occupants, id)
   @ids.add(id)

@@ -582,8 +582,6 @@ internal fn XorMap.remove_all(edit self, ids: [Id]) -> Map<Id, Entry> {
     }
 
     invariant every each, _ in taken { ids[..at].has(each) }
-    invariant @echelon.rows.size <= old @echelon.rows.size
-    invariant if at == 0 { identical(self, old self) }
 
     prove if not @entries.has(id) { ids[..at].has(id) or not (old @entries).has(id) }
     taken[id] = @remove(id) else continue
@@ -661,7 +659,6 @@ fn next_recipe(
     some(recipe) => before.is_recipe(bits, recipe) and recipe.last() == leaving[at]
   }
 
-  prove before.leaves(bits, leaving[at])
   var part = copy taken[leaving[at]].key
   part.retain_all(bits)
   older = parts.get(part)
@@ -673,7 +670,6 @@ fn next_recipe(
 
   _ = parts.add_quietly(Entry { key: part, value: [] })
   numbers = (try older).sources
-  prove every number in numbers { 0 <= Int(number) < at }
   var sources = numbers.map(number => leaving[Int(number)])
   sources.push(leaving[at])
   sources

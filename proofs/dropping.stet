@@ -44,10 +44,6 @@ proof fn chosen_recipes_are_replacements(
       == combined_bit(before.entries, recipe, :key_bit(bit))
   }
 
-  prove every at, id in ids {
-    map.is_replacement(id) and before.gives_key(chosen.recipes[at], map.entries[id].key)
-  }
-
   recipes_combine(before, map, chosen.recipes, ids)
 }
 
@@ -153,7 +149,6 @@ internal proof fn no_replacements_cancel(map: XorMap, ids: [Id]) {
   require is_ascending(ids), ids.size > 0, every id in ids { map.is_replacement(id) }
   claim any bit: Int { combined_bit(map.entries, ids, :key_bit(bit)) }
 
-  all_ascend(ids)
   independent_keys.keys_never_cancel(map.replacement_keys, map.entries, ids)
 }
 

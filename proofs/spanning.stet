@@ -7,9 +7,7 @@ proof fn rest_shows_span(keys: IndependentKeys, key: Bits, rest: Row) {
   require every pivot, _ in keys.echelon.rows { not rest.bits.has(pivot) }
   claim keys.spans(key) == every bit: Int { not rest.bits.has(bit) }
 
-  if every bit: Int { not rest.bits.has(bit) } {
-    prove keys.slots_give(members(rest.slots), key)
-  } else {
+  if any bit: Int { rest.bits.has(bit) } {
     prove every picks: SpecSet<Int> { not keys.slots_give(picks, key) } by {
       if keys.slots_give(picks, key) {
         echelon.same_pivots_same_sum(
@@ -100,7 +98,6 @@ pub proof fn given_key_is_spanned(
   claim keys.spans(key)
 
   ids_combine_as_their_slots(keys, entries, ids)
-  prove keys.slots_give(keys.slots_of(ids), key)
 }
 
 pub proof fn spanned_key_is_given(keys: IndependentKeys, entries: Map<Id, Entry>, key: Bits) {
@@ -111,18 +108,7 @@ pub proof fn spanned_key_is_given(keys: IndependentKeys, entries: Map<Id, Entry>
     if keys.slots_give(picks, key) { keys.entries_give(entries, key) }
   } by {
     slots_combine_as_their_ids(keys, entries, picks, picks, keys.occupants.size)
-    chosen_ids_give(keys, entries, Chosen { ids: keys.ids_in(picks, keys.occupants.size) }, key)
   }
-}
-
-proof fn chosen_ids_give(
-  keys: IndependentKeys,
-  entries: Map<Id, Entry>,
-  chosen: Chosen,
-  key: Bits,
-) {
-  require keys.has_all(chosen.ids), keys_combine_to(entries, chosen.ids, key)
-  claim keys.entries_give(entries, key)
 }
 
 proof fn unlisted_id_is_not_picked(keys: IndependentKeys, ids: [Id], id: Id, slot: Size) {
@@ -146,6 +132,8 @@ pub proof fn keys_never_cancel(keys: IndependentKeys, entries: Map<Id, Entry>, i
       and keys.occupants.find(last) is some(slot) {
     ids_combine_as_their_slots(keys, entries, ids)
     unlisted_id_is_not_picked(keys, ids[..ids.size - 1], last, slot)
+
+    // This is the contradiction, since a combination with no pivot picks no slot.
     echelon.no_pivot_no_entry(keys.echelon.rows, keys.echelon.held, keys.slots_of(ids))
   }
 }
