@@ -1,7 +1,11 @@
 # Notes
 
 ## Open questions about the spec
-None.
+- **Should retiring from a long chain be as quick as from single packets?** Doubling the window is to
+  at most about double the time of a call. It does where few keys depend on the entries that leave. In
+  a chain they all do, and each is rewritten, just as by `remove`, so the time goes up four times or
+  more. I took the limit to be about finding the entries, since getting below `remove` would take
+  another kind of elimination. README.md gives the cost.
 
 ## Rules that must always hold
 1. The entries cited for an answer are in the map, and combine exactly to the key that I asked for

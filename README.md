@@ -205,12 +205,21 @@ outside.
 A correction does no elimination. It takes at most a pass over the entries, and a lookup for each bit
 that it lists or for its conflict.
 
-Retiring takes a pass over the entries, and then about a removal, two lookups and two insertions for
-each one that leaves. A stream on a fixed set of positions, which are each retired in their turn, runs
-in level memory and at a level speed. The exception is an entry whose key has no bits, which never
-leaves, so don't insert those.
+Retiring takes a pass over the entries, which tests just the retired bits, or compares whole keys if
+you retire more than 64 at once. Then each entry that leaves takes a removal, or two if it's a
+replacement, and up to about two lookups and three insertions. So in a stream of single packets,
+doubling the window about doubles the time of a call: 0.04 ms on 8,192 positions, and 0.7 ms on 65,536.
+It's up to four times at the one size where the map outgrows the processor's cache.
 
-Three costs are easy to miss:
+A stream on a fixed set of positions runs in level memory and at a level speed, as long as each entry
+that you insert has a bit that's retired in its turn. The map then holds the entries of one round, and
+no more replacements than its rank. An entry with no such bit, such as an empty key, never leaves, so
+don't keep inserting those.
+
+Four costs are easy to miss:
+- Removing or retiring a link of a long chain takes an exclusive-or for each key that depends on it, so
+  there a doubled window takes four times as long or more. A stream that mixes each packet with the one
+  before takes 3 ms a packet on 8,192 positions. Replacements that form a chain cost about the same.
 - Each bit that's announced, or listed by `known_bits`, costs a lookup. The insertion that solves a
   chain of 8,192 packets of 1,400 bytes takes 3 s.
 - Removing an independent entry takes a pass over the redundant ones. That's rare if you remove
@@ -220,16 +229,18 @@ Three costs are easy to miss:
 - Every entry can take a bit for each independent entry that the map had at its fullest. To get that
   back, insert the entries into a new map.
 
-test/scale.stet took these times on one x86-64 core, in 50 MB:
+test/scale.stet took these times on one x86-64 core, in 65 MB:
 
 | Load | Time |
 |-|-|
-| Decode 1,024 packets of 1,400 bytes from random mixes of them | 0.03 s |
-| Decode 4,096 packets of 16 bytes | 0.4 s |
-| Then remove half of those entries | 0.15 s |
-| Retire half of 4,096 decoded packets in one call | 0.6 s |
-| Correct the first link of a solved chain of 4,096 bits | 0.05 s |
-| Slide a window of 100,000 entries over 300,000, with 64-bit keys | 0.4 s |
+| Decode 1,024 packets of 1,400 bytes from random mixes of them | 0.07 s |
+| Decode 4,096 packets of 16 bytes | 0.9 s |
+| Then remove half of those entries | 0.25 s |
+| Retire half of 4,096 decoded packets in one call | 1.5 s |
+| Correct the first link of a solved chain of 4,096 bits | 0.1 s |
+| Slide a window of 100,000 entries over 300,000, with 64-bit keys | 0.9 s |
+| Stream 150,000 packets on 1,024 positions, in two mixes each | 9 s |
+| Stream a lap of single packets on 16,384 positions | 2 s |
 
 ## What's proved
 These hold for keys and values of any size, after any sequence of the calls above. Entries *combine to*
@@ -273,9 +284,11 @@ the exclusive-or of their keys and of their values. The claims are in xormap.ste
   there are none, nothing changes. The number of entries never goes up.
 - Replacements are made, dropped and numbered just as "Retiring bits" says. Each is exactly the
   exclusive-or of the sources that are reported for it.
-- The entries that stayed lose no backup. If you later remove some of them, a key with no retired bit
-  has the value that it would have had without the retiring. This doesn't cover removing a replacement,
-  which may be the only copy of something that you inserted twice.
+- No combination of the replacements in the map cancels out, and there are never more of them than the
+  rank. An entry is a replacement just if retiring stored it, and no other call changes that.
+- The entries that you inserted lose no backup. If you later remove some of those that stayed, a key
+  with no retired bit has the value that it would have had without the retiring. This doesn't cover
+  removing a replacement, from this call or an earlier one.
 
 **Which entries are cited**
 - The map keeps some entries as its *independent* ones. No combination of those cancels out, `rank`
@@ -302,8 +315,10 @@ examples above. They say nothing of time or memory, and a huge bit position can 
 - Which combination a contradictory correction names. Both models check that it's the one that would be
   cited if the entry were removed.
 - That a chain of a million packets on eight positions takes level memory and work, as does a stream
-  with repeats, that random streams don't pile up entries, and that a retired far bit gives its memory
-  back (tests/cost.tests).
+  with repeats, that a stream of mixes from across its window takes level work, and that random streams
+  don't pile up entries, even with bits that are never retired (tests/cost.tests).
+- That the work of retiring a few bits grows no faster than a window of unchained packets, and that a
+  far bit gives its memory back once it's retired, or its replacements are removed (tests/cost.tests).
 - That a steady turnover of entries reuses the map's slots.
 - That a key with a far bit only takes memory while it's in the map, and that chains of linked bits
   take little more work than single bits, upward, downward or shuffled (tests/cost.tests).
