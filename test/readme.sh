@@ -19,6 +19,9 @@ block() {
   ' "$package/README.md"
 }
 
+# The receiver has tests of its own, on a copy that has to stay the same.
+block stet 3 | sed 's|local/xormap|xormap|' | diff -u - "$package/demo/receiver.stet"
+
 rm -f src/*
 for example in 1 2 3; do
   block stet $example > src/main.stet
