@@ -1,4 +1,5 @@
 // Tests README.md's receiver. test/readme.sh checks that receiver.stet is the same program.
+import random
 import system { FakeStdout }
 
 // Returns the lines that receiving a mix prints.
@@ -14,4 +15,37 @@ test "a packet that's listed twice cancels out" {
   expect receiver.printed([0], 10) == []
   expect receiver.printed([2, 2], 0) == [] and receiver.map.size() == 2
   expect receiver.printed([1], 11) == ["packet 1 is 11"]
+}
+
+fn packet(n: Size) -> u8 { u8(n % 251) }
+
+// Most of a mix's packets are close to the window, and may be listed any number of times.
+test "only packets that are listed an odd number of times count, and values are right" (seed: Int) {
+  var rng = random.new(seed), receiver = Receiver {}, plain = Receiver {}
+  for _ in 0..60 {
+    var numbers = List<Size>(), value = u8(0)
+    for _ in 0..rng.below(6) {
+      numbers.push(max(0, plain.oldest - 1 + rng.below(window + 2)))
+    }
+
+    if rng.chance(0.3) { numbers.grow_by(2, rng.below(200)) }
+    rng.shuffle(edit numbers)
+    for n in numbers { value ^= packet(n) }
+
+    odd = Set.of(numbers).keys().filter(n => numbers.count(each => each == n) % 2 == 1)
+    expected = if odd.is_empty() { List<Text>() } else { plain.printed(odd, value) }
+    lines = receiver.printed(numbers, value)
+    expect lines == expected.map(line => line.replace("{odd}", "{numbers}"))
+    expect receiver.oldest == plain.oldest and receiver.map.size() == plain.map.size()
+    for line in lines {
+      ["packet", n, "is", said] = line.words().list() else continue
+      expect said == "lost" or said == "{packet(Size(n.to_int() else panic("it's a number")))}"
+    }
+  }
+}
+
+test "a mix with no packets left is ignored, whatever its value" {
+  var receiver = Receiver {}
+  expect receiver.printed([], 7) == [] and receiver.printed([9, 9], 7) == []
+  expect receiver.oldest == 0 and receiver.map.size() == 0
 }
