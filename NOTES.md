@@ -65,3 +65,5 @@
 - Giving an entry the value that it has succeeds, even if other entries combine to its key.
 - A correction that's contradictory names the combination that would be cited for the entry's key if
   the entry were removed. For an entry whose key has no bits, that's no entries.
+- README.md's receiver cancels a mix's numbers in pairs before it decides anything, and ignores a mix
+  with none left, whatever its value. Its messages show the numbers as they were given.

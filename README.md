@@ -146,14 +146,15 @@ type Receiver { map: XorMap = XorMap.new(1), oldest: Size = 0 }
 
 // Takes the exclusive-or of the packets that have these numbers.
 fn Receiver.receive(edit self, numbers: [Size], value: u8) {
-  first = numbers.min() else return
-  if first < @oldest or numbers.any(n => n >= first + window) {
+  packets = without_pairs(numbers)
+  first = packets.min() else return
+  if first < @oldest or packets.any(n => n >= first + window) {
     Console.print("dropped {numbers}, which doesn't fit the window")
     return
   }
 
-  while numbers.any(n => n >= @oldest + window) { @retire_oldest() }
-  match @map.insert(Bits.of(numbers.map(n => n % window)), [value]) {
+  while packets.any(n => n >= @oldest + window) { @retire_oldest() }
+  match @map.insert(Bits.of(packets.map(n => n % window)), [value]) {
     :new(_, known) => for each in known {
       n = @oldest + (each.bit - @oldest).floor_mod(window)
       Console.print("packet {n} is {each.value[0]}")
@@ -161,6 +162,16 @@ fn Receiver.receive(edit self, numbers: [Size], value: u8) {
     :redundant(_) => {}
     :contradictory(_) => Console.print("{numbers} conflicts with earlier packets")
   }
+}
+
+// A packet that's mixed in twice cancels out, but `Bits.of` would count it once.
+fn without_pairs(numbers: [Size]) -> List<Size> {
+  var left = Set<Size>()
+  for n in numbers {
+    if not left.swap_remove(n) { left.add(n) }
+  }
+
+  left.keys()
 }
 
 fn Receiver.retire_oldest(edit self) {
