@@ -49,3 +49,15 @@ test "a mix with no packets left is ignored, whatever its value" {
   expect receiver.printed([], 7) == [] and receiver.printed([9, 9], 7) == []
   expect receiver.oldest == 0 and receiver.map.size() == 0
 }
+
+fn dropped(numbers: [Size]) -> List<Text> { ["dropped {numbers}, which doesn't fit the window"] }
+
+test "a packet that's 1,000 or more past the start of the window is dropped" {
+  var receiver = Receiver {}
+  expect receiver.printed([0], 10) == ["packet 0 is 10"]
+  expect receiver.printed([100_000_000], 1) == dropped([100_000_000])
+  expect receiver.printed([1000], 1) == dropped([1000])
+  expect receiver.printed([1], 11) == ["packet 1 is 11"]
+  lost = List.filled_by(994, at => "packet {2 + at} is lost")
+  expect receiver.printed([999], 7) == lost + ["packet 999 is 7"]
+}
