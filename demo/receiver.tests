@@ -61,3 +61,28 @@ test "a packet that's 1,000 or more past the start of the window is dropped" {
   lost = List.filled_by(994, at => "packet {2 + at} is lost")
   expect receiver.printed([999], 7) == lost + ["packet 999 is 7"]
 }
+
+// A receiver may start anywhere, as it does after a long outage.
+test "no number moves the window far, and one that's too far changes nothing" (
+  first: u32,
+  far: Size,
+) {
+  start = Size(first)
+  var receiver = Receiver { oldest: start }
+  expect receiver.printed([start], 10) == ["packet {start} is 10"]
+  highest = each(start + 999, start + 1000, start + 1001, max(far, start + 1000), Size.largest())
+  numbers: List<Size> = each([highest], [highest - 1, highest], [highest, highest - 3])
+  lines = receiver.printed(numbers, 7)
+  if highest < start + 1000 {
+    expect receiver.oldest == highest - window + 1 and receiver.map.size() == 1
+  } else {
+    expect lines == dropped(numbers) and receiver.oldest == start and receiver.map.ids() == [0]
+  }
+}
+
+test "the limit moves with the window, and isn't held against a number that cancels" {
+  var receiver = Receiver {}
+  for n in 999..10_000 by 996 { expect receiver.printed([n], 7).last() == "packet {n} is 7" }
+  n = receiver.oldest
+  expect receiver.printed([100_000_000, n, 100_000_000], 9) == ["packet {n} is 9"]
+}
