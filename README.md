@@ -141,6 +141,9 @@ import local/xormap { Bits, XorMap }
 
 const window = 4
 
+// A number this far past the start of the window is taken for a mistake.
+const too_far = 1000
+
 // The map holds the packets from `oldest` on. Packet n has the position n % window.
 type Receiver { map: XorMap = XorMap.new(1), oldest: Size = 0 }
 
@@ -148,7 +151,7 @@ type Receiver { map: XorMap = XorMap.new(1), oldest: Size = 0 }
 fn Receiver.receive(edit self, numbers: [Size], value: u8) {
   packets = without_pairs(numbers)
   first = packets.min() else return
-  if first < @oldest or packets.any(n => n >= first + window) {
+  if first < @oldest or packets.any(n => n >= first + window or n >= @oldest + too_far) {
     Console.print("dropped {numbers}, which doesn't fit the window")
     return
   }
@@ -202,6 +205,12 @@ packet 5 is 15
 packet 2 is 12
 packet 3 is 13
 ```
+
+The receiver can't tell a bad number from a long outage, so **it drops a mix with a number that's 1,000
+or more past the start of its window.** A bad number that's nearer still moves the window, and the real
+packets are dropped until they catch up. After a longer outage every mix is dropped, so start again
+with `receiver = Receiver { oldest: n }`, where n is the next packet's number from a source that you
+trust. The packets before n that weren't recovered are lost, and aren't reported.
 
 ## Cost
 A lookup does one exclusive-or for each bit of its key and each source. An insertion or a removal
@@ -335,5 +344,6 @@ examples above. They say nothing of time or memory, and a huge bit position can 
   take little more work than single bits, upward, downward or shuffled (tests/cost.tests).
 - That it works at the sizes above, where test/scale.stet checks the values and a sample of the
   sources. It prints the times, but doesn't hold them to a limit.
+- That the receiver cancels numbers in pairs, and keeps to its limit (demo/receiver.tests).
 - That the examples above build in a new project and print what's shown (test/readme.sh), the
   demo's output, and the wording of `WrongValueSize`.

@@ -2,6 +2,9 @@ import xormap { Bits, XorMap }
 
 const window = 4
 
+// A number this far past the start of the window is taken for a mistake.
+const too_far = 1000
+
 // The map holds the packets from `oldest` on. Packet n has the position n % window.
 type Receiver { map: XorMap = XorMap.new(1), oldest: Size = 0 }
 
@@ -9,7 +12,7 @@ type Receiver { map: XorMap = XorMap.new(1), oldest: Size = 0 }
 fn Receiver.receive(edit self, numbers: [Size], value: u8) {
   packets = without_pairs(numbers)
   first = packets.min() else return
-  if first < @oldest or packets.any(n => n >= first + window) {
+  if first < @oldest or packets.any(n => n >= first + window or n >= @oldest + too_far) {
     Console.print("dropped {numbers}, which doesn't fit the window")
     return
   }
