@@ -262,6 +262,39 @@ test/scale.stet took these times on one x86-64 core, in 65 MB:
 | Stream 150,000 packets on 1,024 positions, in two mixes each | 9 s |
 | Stream a lap of single packets on 16,384 positions | 2 s |
 
+## Getting memory back
+Insert the entries into a new map.
+
+```stet
+import local/xormap { Bits, Id, XorMap }
+
+fn rebuilt(map: XorMap) -> XorMap {
+  var fresh = XorMap.new(map.value_size)
+  for id in map.ids() {
+    entry = map.entry(id) else panic("each id has an entry")
+    _ = fresh.insert(entry.key, entry.value)
+  }
+
+  fresh
+}
+
+fn main() {
+  var map = XorMap.new(1)
+  for bit in 0..3 { _ = map.insert(Bits.of([bit]), [10]) }
+  _ = map.remove(0)
+  var kept = Id(1)  // This is the entry for bit 1.
+
+  map = rebuilt(map)
+  if map.correct(kept, [11]) is :corrected(_, changed) {
+    Console.print("corrected bit {changed[0].bit}")
+  }
+}
+```
+
+```text
+corrected bit 1
+```
+
 ## What's proved
 These hold for keys and values of any size, after any sequence of the calls above. Entries *combine to*
 the exclusive-or of their keys and of their values. The claims are in xormap.stet and proved.stet.

@@ -23,7 +23,7 @@ block() {
 block stet 3 | sed 's|local/xormap|xormap|' | diff -u - "$package/demo/receiver.stet"
 
 rm -f src/*
-for example in 1 2 3; do
+for example in 1 2 3 4; do
   block stet $example > src/main.stet
   block text $example > "$work/promised"
   stet run src/main.stet > "$work/printed"
