@@ -246,8 +246,8 @@ Four costs are easy to miss:
   oldest first or at random. But if you keep removing the entry that has just stood in, it happens
   each time. Removing the oldest of 100,000 entries and then the rest newest first takes 25 s, where
   oldest first takes 0.1 s. Removing whatever a conflict names, until none is left, is slow too.
-- Every entry can take a bit for each independent entry that the map had at its fullest. To get that
-  back, insert the entries into a new map.
+- Every entry can take a bit for each independent entry that the map had at its fullest. See the next
+  section for how to get that back.
 
 test/scale.stet took these times on one x86-64 core, in 65 MB:
 
@@ -263,19 +263,25 @@ test/scale.stet took these times on one x86-64 core, in 65 MB:
 | Stream a lap of single packets on 16,384 positions | 2 s |
 
 ## Getting memory back
-Insert the entries into a new map.
+Insert the entries into a new map. **They get new ids there, so translate every id that you kept.** An
+old id would silently name another entry, or none. Answers may cite other entries than before, and a
+replacement becomes an entry that you inserted, so it no longer counts toward dropping others.
 
 ```stet
 import local/xormap { Bits, Id, XorMap }
 
-fn rebuilt(map: XorMap) -> XorMap {
-  var fresh = XorMap.new(map.value_size)
+// Returns the new map, and each entry's new id under its old one.
+fn rebuilt(map: XorMap) -> (XorMap, Map<Id, Id>) {
+  var fresh = XorMap.new(map.value_size), new_ids = Map<Id, Id>()
   for id in map.ids() {
     entry = map.entry(id) else panic("each id has an entry")
-    _ = fresh.insert(entry.key, entry.value)
+    match fresh.insert(entry.key, entry.value) {
+      :new(new_id, _) | :redundant(new_id) => new_ids[id] = new_id
+      :contradictory(_) => panic("the entries of one map agree")
+    }
   }
 
-  fresh
+  (fresh, new_ids)
 }
 
 fn main() {
@@ -284,7 +290,9 @@ fn main() {
   _ = map.remove(0)
   var kept = Id(1)  // This is the entry for bit 1.
 
-  map = rebuilt(map)
+  (fresh, new_ids) = rebuilt(map)
+  map = fresh
+  kept = new_ids[kept]
   if map.correct(kept, [11]) is :corrected(_, changed) {
     Console.print("corrected bit {changed[0].bit}")
   }
