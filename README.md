@@ -215,7 +215,8 @@ trust. The packets before n that weren't recovered are lost, and aren't reported
 ## Cost
 A lookup does one exclusive-or for each bit of its key and each source. An insertion or a removal
 does up to one for each independent key, so filling a map with n dense keys of n bits takes cubic
-time. Each value is stored once.
+time. Removing a replacement can take twice that, since their keys have an elimination of their own.
+Each value is stored once.
 
 Keys are dense: a key takes a byte for every eight positions up to the highest bit that it has ever
 had, and the map keeps a few times that until the entry is removed or the bit is retired. So number
@@ -226,8 +227,8 @@ A correction does no elimination. It takes at most a pass over the entries, and 
 that it lists or for its conflict.
 
 Retiring takes a pass over the entries, which tests just the retired bits, or compares whole keys if
-you retire more than 64 at once. Then each entry that leaves takes a removal, or two if it's a
-replacement, and up to about two lookups and three insertions. So in a stream of single packets,
+you retire more than 64 at once. Then each entry that leaves takes a removal, and up to about two
+lookups and three insertions. So in a stream of single packets,
 doubling the window about doubles the time of a call: 0.04 ms on 8,192 positions, and 0.7 ms on 65,536.
 It's up to four times at the one size where the map outgrows the processor's cache.
 

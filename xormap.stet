@@ -514,7 +514,7 @@ pub fn XorMap.retire(edit self, bits: Bits) -> Retirement {
   Retirement { known, removed, replacements }
 }
 
-// With more bits than this, removing their entries outweighs reading every key.
+// With more bits than this, reading every key costs about as much as removing their entries.
 const few_bits = 64
 
 // Returns the entries that have any of these bits, oldest first.
@@ -558,7 +558,9 @@ fn XorMap.ids_having_few(self, bits: [Size]) -> List<Id> {
       if @entries[id].key.has(bit) { extent.covers(bit) }
     }
 
-    if bits.any(bit => extent.covers(bit) and @entries[id].key.has(bit)) { ids.push(id) }
+    if not bits.any(bit => extent.covers(bit)) { continue }
+    key = @entries[id].key
+    if bits.any(bit => key.has(bit)) { ids.push(id) }
   }
 
   ids
