@@ -86,3 +86,12 @@ test "the limit moves with the window, and isn't held against a number that canc
   n = receiver.oldest
   expect receiver.printed([100_000_000, n, 100_000_000], 9) == ["packet {n} is 9"]
 }
+
+test "a receiver that's started again drops earlier packets, and recovers the later ones" {
+  var receiver = Receiver { oldest: 5001 }
+  expect receiver.printed([5000], 0) == dropped([5000])
+  expect receiver.printed([5001, 5002], 3) == []
+  expect receiver.printed([5002], 2) == ["packet 5001 is 1", "packet 5002 is 2"]
+  expect receiver.printed([5001], 9) == ["[5001] conflicts with earlier packets"]
+  expect receiver.printed([5006], 6) == ["packet 5006 is 6"]
+}

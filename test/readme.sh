@@ -19,8 +19,9 @@ block() {
   ' "$package/README.md"
 }
 
-# The receiver has tests of its own, on a copy that has to stay the same.
+# These two have tests of their own, on copies that have to stay the same.
 block stet 3 | sed 's|local/xormap|xormap|' | diff -u - "$package/demo/receiver.stet"
+block stet 4 | sed 's|local/xormap|xormap|' | diff -u - "$package/demo/rebuild.stet"
 
 rm -f src/*
 for example in 1 2 3 4; do

@@ -169,3 +169,52 @@ test "a bit that a key or the retired set only used to have doesn't count" {
   _ = map.insert(bits, [0x02])
   expect map.retire(Bits.of([5000])).removed == [0]
 }
+
+test "retiring 64 bits and retiring 65 give the same, though they're searched for differently" {
+  var map = map_of([([0, 100], 0x05), ([0, 101], 0x06), ([63], 0x07), ([102], 0x08)])
+  expect map.retire(Bits.new().complement(each(64, 65)))
+    == Retirement { known: [known(63, 0x07)], removed: [0, 1, 2], replacements: [made(4, [0, 1])] }
+  expect holds(map, 4, [100, 101], 0x03) and map.ids() == [3, 4]
+}
+
+test "a copy of the map has replacements of its own" {
+  var map = map_of([([0], 0x01), ([0, 2], 0x05), ([1], 0x02), ([1, 2], 0x06)])
+  expect map.retire(Bits.of([0])).replacements == [made(4, [0, 1])] and holds(map, 4, [2], 0x04)
+  var other = copy map
+  _ = other.remove(4)
+
+  expect map.retire(Bits.of([1]))
+    == Retirement { known: [known(1, 0x02)], removed: [2, 3], replacements: [] }
+  expect map.ids() == [4]
+  expect other.retire(Bits.of([1]))
+    == Retirement { known: [known(1, 0x02)], removed: [2, 3], replacements: [made(5, [2, 3])] }
+  expect holds(other, 5, [2], 0x04) and other.ids() == [5]
+}
+
+test "a replacement still counts once it has stood in for an inserted entry" {
+  var map = map_of([([2], 0x04), ([0], 0x01), ([0, 2], 0x05)])
+  expect map.retire(Bits.of([0])).replacements == [made(3, [1, 2])] and holds(map, 3, [2], 0x04)
+  expect map.correct(3, [0x14]) == :contradictory(cited(0x04, [0]))
+  _ = map.remove(0)
+  expect map.correct(3, [0x14]) == :corrected([0x04], [known(2, 0x14)])
+
+  _ = put(edit map, [1], 0x02)
+  _ = put(edit map, [1, 2], 0x16)
+  expect map.retire(Bits.of([1]))
+    == Retirement { known: [known(1, 0x02)], removed: [4, 5], replacements: [] }
+  expect map.ids() == [3]
+}
+
+test "a canceller's far bit goes into each replacement, and can be retired from them" {
+  var map = map_of([([0, 5000], 0x01), ([0, 1], 0x02), ([0, 2], 0x04)])
+  expect map.retire(Bits.of([0])) == Retirement {
+    known: [],
+    removed: [0, 1, 2],
+    replacements: [made(3, [0, 1]), made(4, [0, 2])],
+  }
+
+  expect holds(map, 3, [1, 5000], 0x03) and holds(map, 4, [2, 5000], 0x05)
+  expect map.retire(Bits.of([5000]))
+    == Retirement { known: [], removed: [3, 4], replacements: [made(5, [3, 4])] }
+  expect holds(map, 5, [1, 2], 0x06)
+}
