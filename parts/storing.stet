@@ -1,0 +1,127 @@
+// Stores an entry under the next id, as an independent one or as a spare.
+part of xormap
+
+// Returns the entry's id, and the bits that it solves.
+fn XorMap.add_to_basis(
+  edit self,
+  take entry: Entry,
+  take rest: Row,
+  pivot: Size,
+) -> (Id, List<Size>) {
+  proved require entry.value.size == @value_size
+  proved require rest.is_rest_of(entry.key, @echelon.held) and rest.bits.has(pivot)
+  proved require every bit, _ in @echelon.rows { not rest.bits.has(bit) }
+  proved require echelon.is_near_top(pivot, rest.bits)
+  claim @has_gained(old self, result.0, old entry.key, old entry.value)
+  claim @entries.size == old @entries.size + 1
+  claim every bit: Size {
+    result.1.has(bit) == (@knows_bit(bit) and not (old self).knows_bit(bit))
+  }
+
+  claim are_distinct(result.1)
+  claim every id: Id {
+    @is_independent(id) == (id == result.0 or (old self).is_independent(id))
+  }
+
+  id = next_id(edit @stored_count)
+  slot = occupy_slot(edit @basis, id)
+  solved = @echelon.add(slot, rest, pivot, proof_only(entry))
+  @extents[id] = Extent.of(entry.key)
+  @entries[id] = entry
+  prove every spare, slots in @spares { is_sum_of(@entries[spare], slots, @echelon.held) } by {
+    other_slot_keeps_spare(@entries[spare], slots, old @echelon.held, @echelon.held, slot)
+  }
+
+  (id, solved)
+}
+
+fn XorMap.add_spare(edit self, take entry: Entry, take slots: FlooredSet) -> Id {
+  proved require entry.value.size == @value_size and is_sum_of(entry, slots, @echelon.held)
+  claim @has_gained(old self, result, old entry.key, old entry.value)
+  claim @entries.size == old @entries.size + 1
+
+  id = next_id(edit @stored_count)
+  @spares[id] = slots
+  @extents[id] = Extent.of(entry.key)
+  @entries[id] = entry
+  id
+}
+
+fn next_id(edit stored_count: Size) -> Id {
+  id = Id(stored_count)
+  stored_count = Size.of(stored_count + 1) else ids_have_run_out(stored_count)
+  id
+}
+
+// This is the only panic that the map is allowed, and only once it has stored this many entries.
+fn ids_have_run_out(stored_count: Size) -> never {
+  proved require stored_count == 1 << 56
+
+  panic("the map has given out all of its ids")
+}
+
+// Stores an entry that can't be contradictory. `insert` would also look up each bit that this makes
+// known again, which in a stream can be the whole window for every packet.
+fn XorMap.add_quietly(edit self, take entry: Entry) -> Id {
+  proved require @agrees_with(entry)
+  claim @has_gained(old self, result, old entry.key, old entry.value)
+  claim @entries.size == old @entries.size + 1
+  claim identical(@replacement_keys, old @replacement_keys)
+  claim every id: Id {
+    @is_independent(id)
+      == ((old self).is_independent(id) or (id == result and (old self).get(old entry.key) is none))
+  }
+
+  rest = @echelon.reduce(entry.key)
+  proof agreeing_entry_is_sum(self, entry, rest)
+  pivot = @echelon.choose_pivot(rest) else return @add_spare(entry, rest.slots)
+  @add_to_basis(entry, rest, pivot).0
+}
+
+internal fn occupy_slot(edit basis: List<Id?>, id: Id) -> Size {
+  if basis.find(none) is some(slot) {
+    basis[slot] = id
+    return slot
+  }
+
+  basis.push(id)
+  basis.size - 1
+}
+
+// The positions from a key's lowest bit up to its highest.
+data Extent { lowest: Size, highest: Size }
+
+fn Extent.of(key: Bits) -> Extent {
+  claim result.covers_all(key)
+
+  bits = key.list()
+  Extent { lowest: bits.first() else 0, highest: bits.last() else 0 }
+}
+
+fn Extent.covers(self, bit: Int) -> Bool { @lowest <= bit <= @highest }
+
+// Claims are written in terms of the definitions below, which are never compiled.
+
+// The map has the entries that it had before, and this one under the next id, as an inserted one.
+pub spec fn XorMap.has_gained(self, before: XorMap, id: Id, key: Bits, value: [u8]) -> Bool {
+  Int(id) == before.stored_count
+    and @stored_count == before.stored_count + 1
+    and not before.entries.has(id)
+    and not @is_replacement(id)
+    and @entries.get(id) is some(entry)
+    and identical(entry.key, key)
+    and entry.value == value
+    and @keeps_all_but(before, id)
+}
+
+pub spec fn XorMap.keeps_all_but(self, before: XorMap, id: Id) -> Bool {
+  @value_size == before.value_size and every other: Id { other == id or @keeps(before, other) }
+}
+
+pub spec fn XorMap.keeps(self, before: XorMap, id: Id) -> Bool {
+  identical(@entries.get(id), before.entries.get(id))
+    and @is_replacement(id) == before.is_replacement(id)
+}
+
+// The entry is in the map, and was stored by retiring.
+pub spec fn XorMap.is_replacement(self, id: Id) -> Bool { @replacement_keys.keys.has(id) }
