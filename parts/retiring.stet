@@ -110,14 +110,16 @@ fn XorMap.add_replacements(
     spec recipes = replacements.map(each => each.sources)
     spec recipe = sources
     proof recipes_come_before(before, bits, leaving, at, recipes)
-    id = @add_replacement(
-      sources,
-      taken,
-      before,
-      proof_only(bits),
-      proof_only(leaving),
-      proof_only(replacements),
-    ) else continue
+    proof taken_entries_combine(before, taken, sources)
+    key = combine_keys(taken, sources)
+    proof span_shows_surplus(self, before, bits, leaving, replacements, sources, key)
+
+    // This also drops a key with no bits, which takes none of the other replacements.
+    if @replacement_keys.combine_to(key) { continue }
+
+    entry = Entry { key, value: combine_values(taken, sources, @value_size) }
+    proof replacement_agrees(self, before, leaving, replacements, sources, entry)
+    id = @add_replacement(entry)
     proof kept_recipe_joins(before, bits, leaving, at, recipes, sources)
     replacements.push(Replacement { id, sources })
     prove replacements.map(each => each.sources) == recipes + [recipe]
@@ -164,39 +166,14 @@ fn next_recipe(
   sources
 }
 
-// Stores the exclusive-or of these sources, or returns none if the map's replacements combine to
-// its key, as they always do to a key with no bits.
-fn XorMap.add_replacement(
-  edit self,
-  sources: [Id],
-  taken: Map<Id, Entry>,
-  before: ProofOnly<XorMap>,
-  bits: ProofOnly<Bits>,
-  leaving: ProofOnly<List<Id>>,
-  earlier: ProofOnly<List<Replacement>>,
-) -> Id? {
-  spec recipes = earlier.map(each => each.sources)
-
-  proved require before.are_leaving(bits, leaving) and @has_replaced(before, leaving, earlier)
-  proved require before.has_entries_of(taken, sources) and before.is_recipe(bits, sources)
-  proved require every each in recipes { newest(each) < newest(sources) }
+// Stores an entry as a replacement, which the others don't combine to.
+fn XorMap.add_replacement(edit self, take entry: Entry) -> Id {
+  proved require @agrees_with(entry) and not @replacement_keys.spans(entry.key)
   claim never panics except [ids_have_run_out]
   claim terminates
-  claim (result is none) == before.is_surplus(bits, recipes, sources)
-  claim if result is some(id) {
-    @has_replaced(before, leaving, earlier + [Replacement { id, sources }])
-      and @entries.size == old @entries.size + 1
-  } else {
-    identical(self, old self)
-  }
+  claim @has_stored(old self, result, old entry.key, old entry.value) and @is_replacement(result)
+  claim @entries.size == old @entries.size + 1
 
-  proof taken_entries_combine(before, taken, sources)
-  key = combine_keys(taken, sources)
-  proof span_shows_surplus(self, before, bits, leaving, earlier, sources, key)
-  if @replacement_keys.combine_to(key) { return none }
-
-  entry = Entry { key, value: combine_values(taken, sources, @value_size) }
-  proof mix_agrees(self, before, leaving, earlier, sources, entry)
   id = @add_quietly(entry)
   @replacement_keys.add(id, @entries[id].key)
   id

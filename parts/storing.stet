@@ -102,16 +102,20 @@ fn Extent.covers(self, bit: Int) -> Bool { @lowest <= bit <= @highest }
 
 // Claims are written in terms of the definitions below, which are never compiled.
 
-// The map has the entries that it had before, and this one under the next id, as an inserted one.
-pub spec fn XorMap.has_gained(self, before: XorMap, id: Id, key: Bits, value: [u8]) -> Bool {
+// The map has the entries that it had before, and this one under the next id.
+spec fn XorMap.has_stored(self, before: XorMap, id: Id, key: Bits, value: [u8]) -> Bool {
   Int(id) == before.stored_count
     and @stored_count == before.stored_count + 1
     and not before.entries.has(id)
-    and not @is_replacement(id)
     and @entries.get(id) is some(entry)
     and identical(entry.key, key)
     and entry.value == value
     and @keeps_all_but(before, id)
+}
+
+// The same, and it's an inserted one.
+pub spec fn XorMap.has_gained(self, before: XorMap, id: Id, key: Bits, value: [u8]) -> Bool {
+  @has_stored(before, id, key, value) and not @is_replacement(id)
 }
 
 pub spec fn XorMap.keeps_all_but(self, before: XorMap, id: Id) -> Bool {

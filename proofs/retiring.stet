@@ -159,8 +159,9 @@ spec fn XorMap.agrees_with(self, entry: Entry) -> Bool {
   }
 }
 
-// The mix and the map's entries all follow from the earlier map, which had one value for each key.
-proof fn mix_agrees(
+// A replacement and the map's entries all follow from the earlier map, which had one value for
+// each key.
+proof fn replacement_agrees(
   map: XorMap,
   before: XorMap,
   removed: [Id],
