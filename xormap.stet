@@ -378,7 +378,7 @@ pub fn XorMap.retire(edit self, bits: Bits) -> Retirement {
 
   known = @known(@echelon.solved_bits_among(bits))
   removed = @ids_having(bits)
-  taken = @remove_all(removed)
-  replacements = @add_replacements(bits, removed, taken, proof_only(old self))
+  removed_entries = @remove_all(removed)
+  replacements = @add_replacements(bits, removed, removed_entries, proof_only(old self))
   Retirement { known, removed, replacements }
 }

@@ -63,64 +63,66 @@ internal fn XorMap.remove_all(edit self, ids: [Id]) -> Map<Id, Entry> {
   claim if ids.size == 0 { identical(self, old self) }
   claim @rank() <= (old self).rank()
 
-  var taken = Map<Id, Entry>()
+  var removed_entries = Map<Id, Entry>()
   for at, id in ids {
-    invariant @has_replaced(old self, ids[..at], []) and (old self).has_entries_of(taken, ids[..at])
+    invariant @has_replaced(old self, ids[..at], [])
+      and (old self).has_entries_of(removed_entries, ids[..at])
     invariant if is_ascending(ids) and (every each in ids { (old @entries).has(each) }) {
       @entries.size == old @entries.size - at
     }
 
-    invariant every each, _ in taken { ids[..at].has(each) }
+    invariant every each, _ in removed_entries { ids[..at].has(each) }
 
     prove if not @entries.has(id) { ids[..at].has(id) or not (old @entries).has(id) }
-    taken[id] = @remove(id) else continue
+    removed_entries[id] = @remove(id) else continue
   }
 
-  taken
+  removed_entries
 }
 
-// Stores the replacements for the entries that have left, which are in `taken`.
+// Stores the replacements for the entries that have left, which are in `removed_entries`.
 fn XorMap.add_replacements(
   edit self,
   bits: Bits,
-  leaving: [Id],
-  taken: Map<Id, Entry>,
+  removed: [Id],
+  removed_entries: Map<Id, Entry>,
   before: ProofOnly<XorMap>,
 ) -> List<Replacement> {
-  proved require before.are_leaving(bits, leaving) and before.has_entries_of(taken, leaving)
-  proved require @has_replaced(before, leaving, [])
-  claim @has_replaced(before, leaving, result)
-  claim before.are_all_recipes(bits, leaving, result.map(each => each.sources))
-  claim @entries.size == old @entries.size + result.size and result.size <= leaving.size
+  proved require before.are_leaving(bits, removed)
+    and before.has_entries_of(removed_entries, removed)
+  proved require @has_replaced(before, removed, [])
+  claim @has_replaced(before, removed, result)
+  claim before.are_all_recipes(bits, removed, result.map(each => each.sources))
+  claim @entries.size == old @entries.size + result.size and result.size <= removed.size
   claim if result.size == 0 { identical(self, old self) }
 
   var parts = XorMap.new(0), replacements = List<Replacement>()
-  for at in 0..leaving.size {
+  for at in 0..removed.size {
     // `parts` has the retired bits of each entry that's older than this one.
-    invariant parts.has_parts(before, bits, leaving[..at])
+    invariant parts.has_parts(before, bits, removed[..at])
 
     // Every entry so far follows from the earlier map, so the next one can't contradict them.
-    invariant @has_replaced(before, leaving, replacements)
-    invariant before.are_all_recipes(bits, leaving[..at], replacements.map(each => each.sources))
+    invariant @has_replaced(before, removed, replacements)
+    invariant before.are_all_recipes(bits, removed[..at], replacements.map(each => each.sources))
     invariant @entries.size == old @entries.size + replacements.size and replacements.size <= at
     invariant if replacements.size == 0 { identical(self, old self) }
 
-    sources = next_recipe(edit parts, bits, leaving, at, taken, before) else continue
+    sources = next_recipe(edit parts, bits, removed, at, removed_entries, before) else continue
 
     spec recipes = replacements.map(each => each.sources)
     spec recipe = sources
-    proof recipes_come_before(before, bits, leaving, at, recipes)
-    proof taken_entries_combine(before, taken, sources)
-    key = combine_keys(taken, sources)
-    proof span_shows_surplus(self, before, bits, leaving, replacements, sources, key)
+    proof recipes_come_before(before, bits, removed, at, recipes)
+    proof removed_entries_combine(before, removed_entries, sources)
+    key = combine_keys(removed_entries, sources)
+    proof span_shows_surplus(self, before, bits, removed, replacements, sources, key)
 
     // This also drops a key with no bits, which takes none of the other replacements.
     if @replacement_keys.combine_to(key) { continue }
 
-    entry = Entry { key, value: combine_values(taken, sources, @value_size) }
-    proof replacement_agrees(self, before, leaving, replacements, sources, entry)
+    entry = Entry { key, value: combine_values(removed_entries, sources, @value_size) }
+    proof replacement_agrees(self, before, removed, replacements, sources, entry)
     id = @add_replacement(entry)
-    proof kept_recipe_joins(before, bits, leaving, at, recipes, sources)
+    proof kept_recipe_joins(before, bits, removed, at, recipes, sources)
     replacements.push(Replacement { id, sources })
     prove replacements.map(each => each.sources) == recipes + [recipe]
   }
@@ -128,41 +130,41 @@ fn XorMap.add_replacements(
   replacements
 }
 
-// Returns the cancellers that have this leaving entry's retired bits, followed by the entry, or
-// none if it's a canceller itself. Entry n of `parts` is just the retired bits of `leaving[n]`, so
+// Returns the cancellers that have this removed entry's retired bits, followed by the entry, or
+// none if it's a canceller itself. Entry n of `parts` is just the retired bits of `removed[n]`, so
 // that map's independent entries are the cancellers, and its answers cite only those.
 fn next_recipe(
   edit parts: XorMap,
   bits: Bits,
-  leaving: [Id],
+  removed: [Id],
   at: Size,
-  taken: Map<Id, Entry>,
+  removed_entries: Map<Id, Entry>,
   before: ProofOnly<XorMap>,
 ) -> List<Id>? {
-  proved require before.are_leaving(bits, leaving) and at < leaving.size
-  proved require before.has_entries_of(taken, leaving)
-  proved require parts.has_parts(before, bits, leaving[..at])
+  proved require before.are_leaving(bits, removed) and at < removed.size
+  proved require before.has_entries_of(removed_entries, removed)
+  proved require parts.has_parts(before, bits, removed[..at])
   claim never panics except [ids_have_run_out]
   claim terminates
-  claim parts.has_parts(before, bits, leaving[..at + 1])
+  claim parts.has_parts(before, bits, removed[..at + 1])
   claim match result {
-    none => before.is_canceller(bits, leaving[at])
-    some(recipe) => before.is_recipe(bits, recipe) and recipe.last() == leaving[at]
+    none => before.is_canceller(bits, removed[at])
+    some(recipe) => before.is_recipe(bits, recipe) and recipe.last() == removed[at]
   }
 
-  var part = copy taken[leaving[at]].key
+  var part = copy removed_entries[removed[at]].key
   part.retain_all(bits)
   older = parts.get(part)
   proof if older is some(answer) {
-    answer_gives_recipe(before, parts, bits, leaving, at, part, answer.sources)
+    answer_gives_recipe(before, parts, bits, removed, at, part, answer.sources)
   } else {
-    no_answer_makes_canceller(before, parts, bits, leaving, at, part)
+    no_answer_makes_canceller(before, parts, bits, removed, at, part)
   }
 
   _ = parts.add_quietly(Entry { key: part, value: [] })
   numbers = (try older).sources
-  var sources = numbers.map(number => leaving[Int(number)])
-  sources.push(leaving[at])
+  var sources = numbers.map(number => removed[Int(number)])
+  sources.push(removed[at])
   sources
 }
 

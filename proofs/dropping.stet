@@ -94,13 +94,13 @@ proof fn span_shows_surplus(
 proof fn recipes_come_before(
   map: XorMap,
   bits: Bits,
-  leaving: [Id],
+  removed: [Id],
   at: Size,
   recipes: [List<Id>],
 ) {
-  require is_ascending(leaving), at < leaving.size
-  require map.are_all_recipes(bits, leaving[..at], recipes)
-  claim every each in recipes { newest(each) < leaving[at] }
+  require is_ascending(removed), at < removed.size
+  require map.are_all_recipes(bits, removed[..at], recipes)
+  claim every each in recipes { newest(each) < removed[at] }
 }
 
 // Whether a recipe is surplus doesn't depend on those that come after it.
@@ -118,18 +118,18 @@ proof fn later_recipe_is_no_help(
 proof fn kept_recipe_joins(
   map: XorMap,
   bits: Bits,
-  leaving: [Id],
+  removed: [Id],
   at: Size,
   recipes: [List<Id>],
   recipe: List<Id>,
 ) {
-  require is_ascending(leaving), at < leaving.size
-  require map.are_all_recipes(bits, leaving[..at], recipes)
-  require map.is_recipe(bits, recipe), recipe.last() == leaving[at]
+  require is_ascending(removed), at < removed.size
+  require map.are_all_recipes(bits, removed[..at], recipes)
+  require map.is_recipe(bits, recipe), recipe.last() == removed[at]
   require not map.is_surplus(bits, recipes, recipe)
-  claim map.are_all_recipes(bits, leaving[..at + 1], recipes + [recipe])
+  claim map.are_all_recipes(bits, removed[..at + 1], recipes + [recipe])
 
-  all_ascend(leaving)
+  all_ascend(removed)
   prove every ids in recipes + [recipe] { not map.is_surplus(bits, recipes + [recipe], ids) } by {
     later_recipe_is_no_help(map, bits, recipes, recipe, ids)
   }
@@ -140,7 +140,7 @@ proof fn kept_recipe_joins(
     }
   }
 
-  prove every id in leaving[..at] {
+  prove every id in removed[..at] {
     if map.is_dropped(bits, recipes, id) { map.is_dropped(bits, recipes + [recipe], id) }
   }
 }

@@ -1,30 +1,32 @@
 // Shows that retiring finds the cancellers, and that no replacement is contradictory.
 part of xormap
 
-// `taken` has the map's entries for these ids.
-internal spec fn XorMap.has_entries_of(self, taken: Map<Id, Entry>, ids: [Id]) -> Bool {
-  every id in ids { identical(taken.get(id), @entries.get(id)) }
+// `removed_entries` has the map's entries for these ids.
+internal spec fn XorMap.has_entries_of(self, removed_entries: Map<Id, Entry>, ids: [Id]) -> Bool {
+  every id in ids { identical(removed_entries.get(id), @entries.get(id)) }
 }
 
-proof fn taken_entries_combine(map: XorMap, taken: Map<Id, Entry>, ids: [Id]) {
-  require map.has_entries_of(taken, ids)
+proof fn removed_entries_combine(map: XorMap, removed_entries: Map<Id, Entry>, ids: [Id]) {
+  require map.has_entries_of(removed_entries, ids)
   decreases ids.size
   claim every place: Place {
-    combined_bit(taken, ids, place) == combined_bit(map.entries, ids, place)
+    combined_bit(removed_entries, ids, place) == combined_bit(map.entries, ids, place)
   }
 
-  if ids.size > 0 { taken_entries_combine(map, taken, ids[..ids.size - 1]) }
+  if ids.size > 0 {
+    removed_entries_combine(map, removed_entries, ids[..ids.size - 1])
+  }
 }
 
-// Entry n has just the retired bits of `leaving[n]`, and is only independent if that's a canceller.
-spec fn XorMap.has_parts(self, whole: XorMap, bits: Bits, leaving: [Id]) -> Bool {
+// Entry n has just the retired bits of `removed[n]`, and is only independent if that's a canceller.
+spec fn XorMap.has_parts(self, whole: XorMap, bits: Bits, removed: [Id]) -> Bool {
   @value_size == 0
-    and @stored_count == leaving.size
-    and (every number: Id { @entries.has(number) == (0 <= Int(number) < leaving.size) })
+    and @stored_count == removed.size
+    and (every number: Id { @entries.has(number) == (0 <= Int(number) < removed.size) })
     and every number, part in @entries {
-      whole.entries.get(leaving[Int(number)]) is some(entry)
+      whole.entries.get(removed[Int(number)]) is some(entry)
         and is_part(part.key, entry.key, bits)
-        and (whole.is_canceller(bits, leaving[Int(number)]) or not @is_independent(number))
+        and (whole.is_canceller(bits, removed[Int(number)]) or not @is_independent(number))
     }
 }
 
@@ -36,12 +38,12 @@ proof fn parts_combine(
   whole: XorMap,
   parts: XorMap,
   bits: Bits,
-  leaving: [Id],
+  removed: [Id],
   numbers: [Id],
   ids: [Id],
 ) {
-  require parts.has_parts(whole, bits, leaving), numbers.size == ids.size
-  require every at, number in numbers { leaving.get(Int(number)) == ids[at] }
+  require parts.has_parts(whole, bits, removed), numbers.size == ids.size
+  require every at, number in numbers { removed.get(Int(number)) == ids[at] }
   decreases ids.size
   claim every bit: Int {
     combined_bit(parts.entries, numbers, :key_bit(bit))
@@ -49,7 +51,7 @@ proof fn parts_combine(
   }
 
   if ids.size > 0 {
-    parts_combine(whole, parts, bits, leaving, numbers[..ids.size - 1], ids[..ids.size - 1])
+    parts_combine(whole, parts, bits, removed, numbers[..ids.size - 1], ids[..ids.size - 1])
   }
 }
 
@@ -71,46 +73,46 @@ proof fn answer_gives_recipe(
   whole: XorMap,
   parts: XorMap,
   bits: Bits,
-  leaving: [Id],
+  removed: [Id],
   at: Size,
   part: Bits,
   numbers: [Id],
 ) {
-  require whole.are_leaving(bits, leaving), at < leaving.size
-  require parts.has_parts(whole, bits, leaving[..at])
-  require is_part(part, whole.entries[leaving[at]].key, bits)
+  require whole.are_leaving(bits, removed), at < removed.size
+  require parts.has_parts(whole, bits, removed[..at])
+  require is_part(part, whole.entries[removed[at]].key, bits)
   require parts.gives_key(numbers, part), is_ascending(numbers), parts.are_independent(numbers)
 
-  spec older = numbers.map(number => leaving[Int(number)])
-  claim whole.is_recipe(bits, older + [leaving[at]])
+  spec older = numbers.map(number => removed[Int(number)])
+  claim whole.is_recipe(bits, older + [removed[at]])
 
-  all_ascend(leaving)
-  parts_combine(whole, parts, bits, leaving[..at], numbers, older)
-  joined_ids_combine(whole.entries, older, [leaving[at]])
+  all_ascend(removed)
+  parts_combine(whole, parts, bits, removed[..at], numbers, older)
+  joined_ids_combine(whole.entries, older, [removed[at]])
 }
 
 proof fn no_answer_makes_canceller(
   whole: XorMap,
   parts: XorMap,
   bits: Bits,
-  leaving: [Id],
+  removed: [Id],
   at: Size,
   part: Bits,
 ) {
-  require whole.are_leaving(bits, leaving), at < leaving.size
-  require parts.has_parts(whole, bits, leaving[..at])
-  require is_part(part, whole.entries[leaving[at]].key, bits)
+  require whole.are_leaving(bits, removed), at < removed.size
+  require parts.has_parts(whole, bits, removed[..at])
+  require is_part(part, whole.entries[removed[at]].key, bits)
   require parts.is_answer(part, none)
-  claim whole.is_canceller(bits, leaving[at])
+  claim whole.is_canceller(bits, removed[at])
 
-  all_ascend(leaving)
+  all_ascend(removed)
   prove every older: Chosen {
-    if every each in older.ids { each < leaving[at] and whole.leaves(bits, each) } {
-      not whole.cancels(bits, older.ids + [leaving[at]])
+    if every each in older.ids { each < removed[at] and whole.leaves(bits, each) } {
+      not whole.cancels(bits, older.ids + [removed[at]])
     }
   } by {
-    numbers = older.ids.map(id => Id(leaving[..at].find(id) else 0))
-    parts_combine(whole, parts, bits, leaving[..at], numbers, older.ids)
+    numbers = older.ids.map(id => Id(removed[..at].find(id) else 0))
+    parts_combine(whole, parts, bits, removed[..at], numbers, older.ids)
     if parts.gives_key(numbers, part) { answer_covers(parts, part, none, numbers) }
   }
 }
