@@ -25,7 +25,7 @@ part proofs/correcting
 import bitset { BitSet }
 import ./echelon { Echelon, Row, are_distinct }
 import ./floored_set { FlooredSet }
-import ./independent_keys { IndependentKeys }
+import ./replacement_keys { ReplacementKeys }
 import ./proofs/sums { Held, are_occupied, members, sum }
 
 // A key is the set of the positions of its 1 bits, so `Bits.of([0, 2])` is binary 101.
@@ -94,7 +94,7 @@ pub type XorMap {
   spares: Map<Id, FlooredSet>,
   echelon: Echelon,
   // The keys of the entries that retiring stored.
-  replacement_keys: IndependentKeys,
+  replacement_keys: ReplacementKeys,
 }
   claim every id, entry in @entries { Int(id) < @stored_count and entry.value.size == @value_size }
   claim every id, _ in @entries { @spares.has(id) != @basis.has(id) }
@@ -122,7 +122,7 @@ pub fn XorMap.new(value_size: Size) -> XorMap {
     basis: [],
     spares: Map(),
     echelon: Echelon.new(),
-    replacement_keys: IndependentKeys.new(),
+    replacement_keys: ReplacementKeys.new(),
   }
 }
 

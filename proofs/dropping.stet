@@ -65,7 +65,7 @@ proof fn span_shows_surplus(
   claim before.is_surplus(bits, recipes, recipe) == keys.spans(key)
 
   if keys.spans(key) {
-    independent_keys.spanned_key_is_given(keys, map.entries, key)
+    replacement_keys.spanned_key_is_given(keys, map.entries, key)
     prove every chosen: Chosen {
       if keys.has_all(chosen.ids) and keys_combine_to(map.entries, chosen.ids, key) {
         before.is_surplus(bits, recipes, recipe)
@@ -85,7 +85,7 @@ proof fn span_shows_surplus(
       if before.stand_for(bits, chosen, recipes, recipe) {
         chosen_recipes_are_replacements(map, before, bits, removed, replacements, chosen, recipe)
         ids = chosen.recipes.map(each => made_from(replacements, each))
-        independent_keys.given_key_is_spanned(keys, map.entries, ids, key)
+        replacement_keys.given_key_is_spanned(keys, map.entries, ids, key)
       }
     }
   }
@@ -149,7 +149,7 @@ internal proof fn no_replacements_cancel(map: XorMap, ids: [Id]) {
   require is_ascending(ids), ids.size > 0, every id in ids { map.is_replacement(id) }
   claim any bit: Int { combined_bit(map.entries, ids, :key_bit(bit)) }
 
-  independent_keys.keys_never_cancel(map.replacement_keys, map.entries, ids)
+  replacement_keys.keys_never_cancel(map.replacement_keys, map.entries, ids)
 }
 
 // Otherwise a spare would cancel out with the entries in its slots.
@@ -162,6 +162,6 @@ internal proof fn replacements_alone_are_independent(map: XorMap) {
     ids = map.ids_in(picks, map.basis.size)
     ids_in_slots(map, picks, picks, map.basis.size)
     joined_ids_combine(map.entries, ids, [spare])
-    independent_keys.keys_never_cancel(map.replacement_keys, map.entries, ids + [spare])
+    replacement_keys.keys_never_cancel(map.replacement_keys, map.entries, ids + [spare])
   }
 }

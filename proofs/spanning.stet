@@ -1,8 +1,8 @@
-// Describes what the independent keys combine to by their entries' ids, and not by their slots.
-part of independent_keys
+// Describes what the replacements' keys combine to by their entries' ids, and not by their slots.
+part of replacement_keys
 
 // Any slots that give a key have its pivots, and so do the ones that reducing it took.
-proof fn rest_shows_span(keys: IndependentKeys, key: Bits, rest: Row) {
+proof fn rest_shows_span(keys: ReplacementKeys, key: Bits, rest: Row) {
   require rest.is_rest_of(key, keys.echelon.held)
   require every pivot, _ in keys.echelon.rows { not rest.bits.has(pivot) }
   claim keys.spans(key) == every bit: Int { not rest.bits.has(bit) }
@@ -22,14 +22,14 @@ proof fn rest_shows_span(keys: IndependentKeys, key: Bits, rest: Row) {
 }
 
 // The slots that these ids pick an odd number of times.
-spec fn IndependentKeys.slots_of(self, ids: [Id]) -> SpecSet<Int> {
+spec fn ReplacementKeys.slots_of(self, ids: [Id]) -> SpecSet<Int> {
   last = ids.last() else return SpecSet<Int>()
   earlier = @slots_of(ids[..ids.size - 1])
   slot = @occupants.find(last) else return earlier
   if earlier.has(slot) { earlier.without(slot) } else { earlier.with_key(slot) }
 }
 
-proof fn ids_combine_as_their_slots(keys: IndependentKeys, entries: Map<Id, Entry>, ids: [Id]) {
+proof fn ids_combine_as_their_slots(keys: ReplacementKeys, entries: Map<Id, Entry>, ids: [Id]) {
   require keys.belong_to(entries), keys.has_all(ids)
   decreases ids.size
   claim every bit: Int {
@@ -48,7 +48,7 @@ proof fn ids_combine_as_their_slots(keys: IndependentKeys, entries: Map<Id, Entr
 }
 
 // The ids in the picked slots below `end`.
-spec fn IndependentKeys.ids_in(self, picks: SpecSet<Int>, end: Size) -> [Id] {
+spec fn ReplacementKeys.ids_in(self, picks: SpecSet<Int>, end: Size) -> [Id] {
   if end == 0 { return [] }
   earlier = @ids_in(picks, end - 1)
   if picks.has(end - 1) and end <= @occupants.size and @occupants[end - 1] is some(id) {
@@ -59,7 +59,7 @@ spec fn IndependentKeys.ids_in(self, picks: SpecSet<Int>, end: Size) -> [Id] {
 }
 
 proof fn slots_combine_as_their_ids(
-  keys: IndependentKeys,
+  keys: ReplacementKeys,
   entries: Map<Id, Entry>,
   picks: SpecSet<Int>,
   below: SpecSet<Int>,
@@ -89,7 +89,7 @@ proof fn slots_combine_as_their_ids(
 }
 
 pub proof fn given_key_is_spanned(
-  keys: IndependentKeys,
+  keys: ReplacementKeys,
   entries: Map<Id, Entry>,
   ids: [Id],
   key: Bits,
@@ -100,7 +100,7 @@ pub proof fn given_key_is_spanned(
   ids_combine_as_their_slots(keys, entries, ids)
 }
 
-pub proof fn spanned_key_is_given(keys: IndependentKeys, entries: Map<Id, Entry>, key: Bits) {
+pub proof fn spanned_key_is_given(keys: ReplacementKeys, entries: Map<Id, Entry>, key: Bits) {
   require keys.belong_to(entries), keys.spans(key)
   claim keys.entries_give(entries, key)
 
@@ -111,7 +111,7 @@ pub proof fn spanned_key_is_given(keys: IndependentKeys, entries: Map<Id, Entry>
   }
 }
 
-proof fn unlisted_id_is_not_picked(keys: IndependentKeys, ids: [Id], id: Id, slot: Size) {
+proof fn unlisted_id_is_not_picked(keys: ReplacementKeys, ids: [Id], id: Id, slot: Size) {
   require slot < keys.occupants.size, keys.occupants[slot] == id, not ids.has(id)
   decreases ids.size
   claim not keys.slots_of(ids).has(slot)
@@ -122,7 +122,7 @@ proof fn unlisted_id_is_not_picked(keys: IndependentKeys, ids: [Id], id: Id, slo
 }
 
 // If some of the keys canceled out, they'd have no pivot, though they pick the last one's slot.
-pub proof fn keys_never_cancel(keys: IndependentKeys, entries: Map<Id, Entry>, ids: [Id]) {
+pub proof fn keys_never_cancel(keys: ReplacementKeys, entries: Map<Id, Entry>, ids: [Id]) {
   require keys.belong_to(entries), keys.has_all(ids)
   require ids.size > 0, not ids[..ids.size - 1].has(ids[ids.size - 1])
   claim any bit: Int { combined_bit(entries, ids, :key_bit(bit)) }

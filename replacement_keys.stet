@@ -1,12 +1,12 @@
-// The keys of some entries, of which no combination cancels out. The map keeps its replacements'
-// keys here, since its own elimination can't say what follows from just those.
+// The keys of the entries that retiring stored, of which no combination cancels out. They have an
+// elimination of their own, since the map's can't say what follows from just these.
 part proofs/spanning
 
 import ./echelon { Echelon, Row }
 import ./proofs/sums { members, sum }
 import ./xormap { Bits, Chosen, Entry, Id, combined_bit, keys_combine_to, occupy_slot }
 
-pub type IndependentKeys {
+pub type ReplacementKeys {
   // The entry in each slot, as in the map's `basis`.
   occupants: List<Id?>,
   // The same entries, so that removing any other takes no pass over the slots.
@@ -29,10 +29,10 @@ pub type IndependentKeys {
     every b in 0..a { @occupants[a] is none or @occupants[a] != @occupants[b] }
   }
 
-pub fn IndependentKeys.new() -> IndependentKeys {
+pub fn ReplacementKeys.new() -> ReplacementKeys {
   claim result.keys.is_empty()
 
-  IndependentKeys {
+  ReplacementKeys {
     occupants: [],
     ids: Set(),
     echelon: Echelon.new(),
@@ -41,7 +41,7 @@ pub fn IndependentKeys.new() -> IndependentKeys {
 }
 
 // Whether some of the keys combine to this one. If it has no bits, that takes none of them.
-pub fn IndependentKeys.combine_to(self, key: Bits) -> Bool {
+pub fn ReplacementKeys.combine_to(self, key: Bits) -> Bool {
   claim result == @spans(key)
 
   rest = @echelon.reduce(key)
@@ -50,7 +50,7 @@ pub fn IndependentKeys.combine_to(self, key: Bits) -> Bool {
 }
 
 // Adds an entry's key, which the others don't combine to.
-pub fn IndependentKeys.add(edit self, id: Id, key: Bits) {
+pub fn ReplacementKeys.add(edit self, id: Id, key: Bits) {
   proved require not @keys.has(id) and not @spans(key)
   claim identical(@keys, (old @keys).with_entry(id, key))
 
@@ -63,7 +63,7 @@ pub fn IndependentKeys.add(edit self, id: Id, key: Bits) {
 }
 
 // Takes an entry's key out, if it's here.
-pub fn IndependentKeys.remove(edit self, id: Id) {
+pub fn ReplacementKeys.remove(edit self, id: Id) {
   claim not @keys.has(id) and every other: Id {
     other == id or identical(@keys.get(other), (old @keys).get(other))
   }
@@ -78,28 +78,28 @@ pub fn IndependentKeys.remove(edit self, id: Id) {
 // The claims above are written in terms of these definitions, which are never compiled.
 
 // The keys in some slots combine to this one.
-pub spec fn IndependentKeys.spans(self, key: Bits) -> Bool {
+pub spec fn ReplacementKeys.spans(self, key: Bits) -> Bool {
   opaque
   any picks: SpecSet<Int> { @slots_give(picks, key) }
 }
 
-spec fn IndependentKeys.slots_give(self, picks: SpecSet<Int>, key: Bits) -> Bool {
+spec fn ReplacementKeys.slots_give(self, picks: SpecSet<Int>, key: Bits) -> Bool {
   every bit: Int { key.has(bit) == sum(@echelon.held, picks, :key_bit(bit)) }
 }
 
 // Each key is that of the entry with its id.
-pub spec fn IndependentKeys.belong_to(self, entries: Map<Id, Entry>) -> Bool {
+pub spec fn ReplacementKeys.belong_to(self, entries: Map<Id, Entry>) -> Bool {
   every id: Id {
     if @keys.get(id) is some(key) { entries.get(id) is some(entry) and identical(entry.key, key) }
   }
 }
 
-pub spec fn IndependentKeys.has_all(self, ids: [Id]) -> Bool {
+pub spec fn ReplacementKeys.has_all(self, ids: [Id]) -> Bool {
   every id in ids { @keys.has(id) }
 }
 
 // Some of the entries whose keys are here combine to this key.
-pub spec fn IndependentKeys.entries_give(self, entries: Map<Id, Entry>, key: Bits) -> Bool {
+pub spec fn ReplacementKeys.entries_give(self, entries: Map<Id, Entry>, key: Bits) -> Bool {
   any chosen: Chosen {
     @has_all(chosen.ids) and keys_combine_to(entries, chosen.ids, key)
   }
