@@ -204,19 +204,25 @@ pub fn Echelon.substitute(edit self, slot: Size, others: FlooredSet, entry: Proo
   proof replacing_tells_apart(old @rows, @rows, old @held, slot, others, entry)
 }
 
-// Records that a slot's entry has another value. This only matters to claims, and changes no row.
-pub fn Echelon.revalue(edit self, slot: Size, entry: ProofOnly<Entry>) {
-  proved require slot < sums.slot_limit
-    and @held.has(slot)
-    and identical(@held[slot].key, entry.key)
-  claim identical(@held, (old @held).with_entry(slot, entry)) and identical(@rows, old @rows)
+// Records that the entry in a slot, if one is given, has another value. This only matters to
+// claims, and changes no row.
+pub fn Echelon.revalue(edit self, slot: ProofOnly<Size?>, entry: ProofOnly<Entry>) {
+  spec held = if slot is some(at) { (old @held).with_entry(at, entry) } else { old @held }
 
-  @held = proof_only(@held.with_entry(slot, entry))
-  prove every _, row in @rows { row.is_sum(@held) } by {
-    sums.sum_differs_at(old @held, members(row.slots), @held, members(row.slots), slot)
+  proved require if slot is some(at) {
+    at < sums.slot_limit and @held.has(at) and identical(@held[at].key, entry.key)
   }
 
-  proof same_key_tells_apart(@rows, old @held, slot, entry)
+  claim identical(@held, held) and identical(@rows, old @rows)
+
+  @held = proof_only(held)
+  proof if slot is some(at) {
+    prove every _, row in @rows { row.is_sum(@held) } by {
+      sums.sum_differs_at(old @held, members(row.slots), @held, members(row.slots), at)
+    }
+
+    same_key_tells_apart(@rows, old @held, at, entry)
+  }
 }
 
 // Makes a set of slots combine to what it did before this slot's entry was substituted.
@@ -273,7 +279,7 @@ fn Echelon.pivot_to_drop(self, slot: Size) -> Size {
   narrowest[narrowest.size / 2]
 }
 
-// The claims above are written in terms of these definitions, which are never compiled.
+// Claims are written in terms of the definitions below, which are never compiled.
 
 pub spec fn are_reduced(rows: Map<Size, Row>) -> Bool {
   every pivot, row in rows {

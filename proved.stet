@@ -8,7 +8,7 @@ pub proof fn independent_entries_never_cancel(map: XorMap, ids: [Id], key: Bits)
   require ids.size > 0, is_ascending(ids), map.are_independent(ids), map.gives_key(ids, key)
   claim any bit: Int { key.has(bit) }
 
-  xormap.nothing_cancels(map, ids)
+  xormap.no_independent_entries_cancel(map, ids)
 }
 
 // No combination of the replacements cancels out.

@@ -16,14 +16,15 @@ part parts/correcting, parts/removing, parts/retiring
 
 part proofs/entries
 part proofs/complete
-part proofs/basis
+part proofs/removing
 part proofs/retiring
 part proofs/dropping
 part proofs/forgetting
 part proofs/correcting
 
 import bitset { BitSet }
-import ./echelon { Echelon, Row, are_distinct }
+import ./basis { Basis, are_sums, is_sum_of }
+import ./echelon { Row, are_distinct }
 import ./floored_set { FlooredSet }
 import ./replacement_keys { ReplacementKeys }
 import ./proofs/sums { Held, are_occupied, members, sum }
@@ -87,26 +88,20 @@ pub type XorMap {
   extents: Map<Id, Extent>,
   // How many entries have ever been stored, which is also the next one's id.
   stored_count: Size,
-  // The entries that answers cite, whose keys are independent. A position here is called a slot,
-  // and is reused after a removal, so that sets of slots don't grow as ids do.
-  basis: List<Id?>,
+  // The entries that answers cite, each in a numbered slot.
+  basis: Basis,
   // The other entries, each with the slots of those that combine to it.
   spares: Map<Id, FlooredSet>,
-  echelon: Echelon,
   // The keys of the entries that retiring stored.
   replacement_keys: ReplacementKeys,
 }
   claim every id, entry in @entries { Int(id) < @stored_count and entry.value.size == @value_size }
   claim every id, _ in @entries { @spares.has(id) != @basis.has(id) }
-  claim @echelon.rows.size + @spares.size == @entries.size
-  claim fills_slots(@basis, @entries, @echelon.held)
-  claim every id, slots in @spares {
-    @entries.has(id) and is_sum_of(@entries[id], slots, @echelon.held)
-  }
-
+  claim @basis.echelon.rows.size + @spares.size == @entries.size
+  claim @basis.belongs_to(@entries) and are_sums(@entries, @spares, @basis.echelon.held)
   claim every id: Id { @extents.has(id) == @entries.has(id) }
   claim every id, entry in @entries { @extents[id].covers_all(entry.key) }
-  claim @replacement_keys.belong_to(@entries)
+  claim @replacement_keys.basis.belongs_to(@entries)
 
 // Returns an empty map, each of whose values will have this many bytes.
 pub fn XorMap.new(value_size: Size) -> XorMap {
@@ -119,9 +114,8 @@ pub fn XorMap.new(value_size: Size) -> XorMap {
     entries: Map(),
     extents: Map(),
     stored_count: 0,
-    basis: [],
+    basis: Basis.new(),
     spares: Map(),
-    echelon: Echelon.new(),
     replacement_keys: ReplacementKeys.new(),
   }
 }
@@ -140,7 +134,7 @@ pub fn XorMap.rank(self) -> Size {
   claim result == @ids().count(id => @is_independent(id))
 
   proof count_independent(self)
-  @echelon.rows.size
+  @basis.echelon.rows.size
 }
 
 // Returns the ids of all the entries, oldest first.
@@ -182,7 +176,7 @@ pub fn XorMap.get(self, key: Bits) -> Answer? {
     if is_only(key, bit) { (result is not none) == @knows_bit(bit) }
   }
 
-  rest = @echelon.reduce(key)
+  rest = @basis.echelon.reduce(key)
   proof reducing_finds_all(self, key, rest)
   proof reducing_finds_bits(self, key, rest)
   if rest.first_bit() is none { @answer(rest.slots) } else { none }
@@ -195,7 +189,7 @@ pub fn XorMap.known_bits(self) -> List<KnownBit> {
   claim every bit: Size { lists_bit(result, bit) == @knows_bit(bit) }
   claim @are_right(result)
 
-  @known(@echelon.solved_bits())
+  @known(@basis.echelon.solved_bits())
 }
 
 // Stores an entry, unless it contradicts those that are already stored.
@@ -239,8 +233,8 @@ pub fn XorMap.insert(edit self, key: Bits, value: [u8]) -> Insertion fails Wrong
     fail WrongValueSize { expected: @value_size, actual: value.size }
   }
 
-  rest = @echelon.reduce(key)
-  if @echelon.choose_pivot(rest) is some(pivot) {
+  rest = @basis.echelon.reduce(key)
+  if @basis.echelon.choose_pivot(rest) is some(pivot) {
     (id, solved) = @add_to_basis(Entry { key, value }, rest, pivot)
     return :new(id, @known(solved))
   }
@@ -293,7 +287,7 @@ pub fn XorMap.correct(edit self, id: Id, value: [u8]) -> Correction fails WrongV
     return :contradictory(conflict)
   }
 
-  slot = @basis.find(id) else panic("an entry that isn't a spare has a slot")
+  slot = @basis.slot_of(id) else panic("an entry that isn't a spare has a slot")
   if newest_spare_using(@spares, slot) is some(heir) {
     conflict = @answer_through(heir, slot)
     proof own_value_is_implied(self, id, conflict)
@@ -302,7 +296,7 @@ pub fn XorMap.correct(edit self, id: Id, value: [u8]) -> Correction fails WrongV
 
   proof unused_slot_is_alone(self, id, slot)
   old_value = @replace_value(id, slot, value)
-  changed = @known(@echelon.solved_bits_citing(slot))
+  changed = @known(@basis.echelon.solved_bits_citing(slot))
   proof citing_bits_change(self, old self, id, slot, value, changed)
   :corrected(old_value, changed)
 }
@@ -316,7 +310,7 @@ pub fn XorMap.remove(edit self, id: Id) -> Entry? {
   claim @keeps_all_but(old self, id) and @stored_count == old @stored_count
   claim if result is none { identical(self, old self) }
   claim if result is not none { @entries.size == old @entries.size - 1 }
-  claim @echelon.rows.size <= old @echelon.rows.size
+  claim @basis.echelon.rows.size <= old @basis.echelon.rows.size
 
   // The other independent entries stay so, and only the heir joins them, if there is one.
   claim every other: Id {
@@ -330,27 +324,15 @@ pub fn XorMap.remove(edit self, id: Id) -> Entry? {
   @replacement_keys.remove(id)
   if @spares.swap_remove(id) is not none { return entry }
 
-  slot = @basis.find(id) else panic("an entry that isn't a spare has a slot")
+  slot = @basis.slot_of(id) else panic("an entry that isn't a spare has a slot")
+  spec held = @basis.echelon.held
   if take_heir(edit @spares, slot) is some((heir, others)) {
-    proof heir_can_replace(@entries[heir], (old @spares)[heir], others, @echelon.held, slot)
-    @basis[slot] = heir
-    @echelon.substitute(slot, others, proof_only(@entries[heir]))
-    prove every spare, slots in @spares { is_sum_of(@entries[spare], slots, @echelon.held) } by {
-      sums.replacing_keeps_sum(
-        old @echelon.held,
-        slot,
-        others,
-        @entries[heir],
-        (old @spares)[spare],
-        slots,
-      )
-    }
+    proof heir_can_replace(@entries[heir], (old @spares)[heir], others, held, slot)
+    @basis.substitute(slot, heir, others, proof_only(@entries[heir]))
+    proof heir_keeps_spares(@entries, old @spares, @spares, held, slot, others, @entries[heir])
   } else {
-    @basis[slot] = none
-    @echelon.drop_slot(slot)
-    prove every spare, slots in @spares { is_sum_of(@entries[spare], slots, @echelon.held) } by {
-      other_slot_keeps_spare(@entries[spare], slots, old @echelon.held, @echelon.held, slot)
-    }
+    @basis.vacate(slot)
+    proof other_slot_keeps_spares(@entries, @spares, held, @basis.echelon.held, slot)
   }
 
   entry
@@ -376,7 +358,7 @@ pub fn XorMap.retire(edit self, bits: Bits) -> Retirement {
   claim @entries.size <= old @entries.size
   claim if result.removed.size == 0 { identical(self, old self) and result.replacements.size == 0 }
 
-  known = @known(@echelon.solved_bits_among(bits))
+  known = @known(@basis.echelon.solved_bits_among(bits))
   removed = @ids_having(bits)
   removed_entries = @remove_all(removed)
   replacements = @add_replacements(bits, removed, removed_entries, proof_only(old self))

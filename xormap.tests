@@ -189,7 +189,7 @@ test "a steady turnover of entries needs no more slots" {
     if id >= 3 { _ = map.remove(id - 3) }
   }
 
-  expect map.basis.size == 4
+  expect map.basis.occupants.size == 4
 }
 
 test "the last id is given out, and then the map panics and doesn't reuse one" {

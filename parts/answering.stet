@@ -2,19 +2,19 @@
 part of xormap
 
 fn XorMap.answer(self, slots: FlooredSet) -> Answer {
-  proved require are_occupied(@echelon.held, slots)
+  proved require are_occupied(@basis.echelon.held, slots)
   claim result.value.size == @value_size and every id in result.sources { @entries.has(id) }
   claim every place: Place {
-    combined_bit(@entries, result.sources, place) == sum(@echelon.held, members(slots), place)
+    combined_bit(@entries, result.sources, place) == sum(@basis.echelon.held, members(slots), place)
   }
 
   claim values_combine_to(@entries, result.sources, result.value)
   claim is_ascending(result.sources) and @are_independent(result.sources)
-  claim every id in result.sources { @basis.find(id) is some(slot) and slots.has(slot) }
+  claim every id in result.sources { @basis.slot_of(id) is some(slot) and slots.has(slot) }
 
   cited = slots.list()
-  var sources = cited.map(slot => @basis[slot] else panic("a cited slot is occupied"))
-  proof ids_combine_as_slots(@entries, @echelon.held, members(slots), cited, sources)
+  var sources = cited.map(slot => @basis.occupants[slot] else panic("a cited slot is occupied"))
+  proof ids_combine_as_slots(@entries, @basis.echelon.held, members(slots), cited, sources)
   sources.sort()
   Answer { value: combine_values(@entries, sources, @value_size), sources }
 }
@@ -31,7 +31,7 @@ fn XorMap.bit_value(self, bit: Size) -> List<u8> {
   proved require @knows_bit(bit)
   claim @implies_bit(bit, result)
 
-  answer = @answer(@echelon.rows[bit].slots)
+  answer = @answer(@basis.echelon.rows[bit].slots)
   prove @gives_bit(answer.sources, bit, answer.value)
   answer.value
 }
@@ -55,7 +55,7 @@ pub spec fn is_only(key: Bits, bit: Size) -> Bool {
 }
 
 // By the last claim of `get`, this is true exactly when the key with only this bit has an answer.
-pub spec fn XorMap.knows_bit(self, bit: Size) -> Bool { echelon.solves(@echelon.rows, bit) }
+pub spec fn XorMap.knows_bit(self, bit: Size) -> Bool { echelon.solves(@basis.echelon.rows, bit) }
 
 pub spec fn lists_bit(known: [KnownBit], bit: Size) -> Bool {
   any each in known { each.bit == bit }

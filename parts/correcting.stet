@@ -3,15 +3,15 @@ part of xormap
 
 // Returns what a spare that uses the slot, and its other slots, give for the slot's own key.
 fn XorMap.answer_through(self, spare: Id, slot: Size) -> Answer {
-  proved require @spares.has(spare) and @spares[spare].has(slot) and slot < @basis.size
-  claim @basis[slot] is some(id)
+  proved require @spares.has(spare) and @spares[spare].has(slot) and slot < @basis.occupants.size
+  claim @basis.occupants[slot] is some(id)
     and @combines_to(result.sources, @entries[id].key, result.value)
     and not result.sources.has(id)
   claim is_ascending(result.sources)
 
   var others = copy @spares[spare]
   others.remove(slot)
-  proof heir_can_replace(@entries[spare], @spares[spare], others, @echelon.held, slot)
+  proof heir_can_replace(@entries[spare], @spares[spare], others, @basis.echelon.held, slot)
   var sources = @answer(others).sources
   proof joined_ids_combine(@entries, sources, [spare])
   proof all_ascend(sources)
@@ -23,17 +23,24 @@ fn XorMap.answer_through(self, spare: Id, slot: Size) -> Answer {
 
 // Returns the old value. Elimination only involves keys, so none of it has to be done again.
 fn XorMap.replace_value(edit self, id: Id, slot: Size, value: [u8]) -> List<u8> {
-  proved require slot < @basis.size and @basis[slot] == id and value.size == @value_size
+  proved require slot < @basis.occupants.size
+    and @basis.occupants[slot] == id
+    and value.size == @value_size
   proved require every _, slots in @spares { not slots.has(slot) }
   claim result == (old @entries)[id].value and @has_corrected(old self, id, value)
-  claim identical(@basis, old @basis) and identical(@echelon.rows, old @echelon.rows)
+  claim identical(@basis.occupants, old @basis.occupants)
+    and identical(@basis.echelon.rows, old @basis.echelon.rows)
 
   old_value = replace(edit @entries[id].value, value)
-  @echelon.revalue(slot, proof_only(@entries[id]))
-  prove every spare, slots in @spares { is_sum_of(@entries[spare], slots, @echelon.held) } by {
-    other_slot_keeps_spare(@entries[spare], slots, old @echelon.held, @echelon.held, slot)
-  }
-
+  @basis.revalue(id, proof_only(@entries[id]))
+  @replacement_keys.revalue(id, proof_only(@entries[id]))
+  proof other_slot_keeps_spares(
+    @entries,
+    @spares,
+    old @basis.echelon.held,
+    @basis.echelon.held,
+    slot,
+  )
   old_value
 }
 

@@ -177,7 +177,7 @@ fn XorMap.add_replacement(edit self, take entry: Entry) -> Id {
   claim @entries.size == old @entries.size + 1
 
   id = @add_quietly(entry)
-  @replacement_keys.add(id, @entries[id].key)
+  @replacement_keys.add(id, @entries[id])
   id
 }
 

@@ -9,8 +9,8 @@ fn XorMap.add_to_basis(
   pivot: Size,
 ) -> (Id, List<Size>) {
   proved require entry.value.size == @value_size
-  proved require rest.is_rest_of(entry.key, @echelon.held) and rest.bits.has(pivot)
-  proved require every bit, _ in @echelon.rows { not rest.bits.has(bit) }
+  proved require rest.is_rest_of(entry.key, @basis.echelon.held) and rest.bits.has(pivot)
+  proved require every bit, _ in @basis.echelon.rows { not rest.bits.has(bit) }
   proved require echelon.is_near_top(pivot, rest.bits)
   claim @has_gained(old self, result.0, old entry.key, old entry.value)
   claim @entries.size == old @entries.size + 1
@@ -24,19 +24,18 @@ fn XorMap.add_to_basis(
   }
 
   id = next_id(edit @stored_count)
-  slot = occupy_slot(edit @basis, id)
-  solved = @echelon.add(slot, rest, pivot, proof_only(entry))
+  solved = @basis.add(id, rest, pivot, proof_only(entry))
   @extents[id] = Extent.of(entry.key)
   @entries[id] = entry
-  prove every spare, slots in @spares { is_sum_of(@entries[spare], slots, @echelon.held) } by {
-    other_slot_keeps_spare(@entries[spare], slots, old @echelon.held, @echelon.held, slot)
+  proof if @basis.slot_of(id) is some(slot) {
+    other_slot_keeps_spares(@entries, @spares, old @basis.echelon.held, @basis.echelon.held, slot)
   }
 
   (id, solved)
 }
 
 fn XorMap.add_spare(edit self, take entry: Entry, take slots: FlooredSet) -> Id {
-  proved require entry.value.size == @value_size and is_sum_of(entry, slots, @echelon.held)
+  proved require entry.value.size == @value_size and is_sum_of(entry, slots, @basis.echelon.held)
   claim @has_gained(old self, result, old entry.key, old entry.value)
   claim @entries.size == old @entries.size + 1
 
@@ -72,20 +71,10 @@ fn XorMap.add_quietly(edit self, take entry: Entry) -> Id {
       == ((old self).is_independent(id) or (id == result and (old self).get(old entry.key) is none))
   }
 
-  rest = @echelon.reduce(entry.key)
+  rest = @basis.echelon.reduce(entry.key)
   proof agreeing_entry_is_sum(self, entry, rest)
-  pivot = @echelon.choose_pivot(rest) else return @add_spare(entry, rest.slots)
+  pivot = @basis.echelon.choose_pivot(rest) else return @add_spare(entry, rest.slots)
   @add_to_basis(entry, rest, pivot).0
-}
-
-internal fn occupy_slot(edit basis: List<Id?>, id: Id) -> Size {
-  if basis.find(none) is some(slot) {
-    basis[slot] = id
-    return slot
-  }
-
-  basis.push(id)
-  basis.size - 1
 }
 
 // The positions from a key's lowest bit up to its highest.
@@ -128,4 +117,4 @@ pub spec fn XorMap.keeps(self, before: XorMap, id: Id) -> Bool {
 }
 
 // The entry is in the map, and was stored by retiring.
-pub spec fn XorMap.is_replacement(self, id: Id) -> Bool { @replacement_keys.keys.has(id) }
+pub spec fn XorMap.is_replacement(self, id: Id) -> Bool { @replacement_keys.basis.has(id) }

@@ -1,22 +1,44 @@
-// Describes the independent entries by their ids, where elimination knows them by their slots.
-part of xormap
+// Turns a set of slots into a list of ids that combines to the same, and back again.
+part of basis
 
-// The ids in the picked slots below `end`.
-spec fn XorMap.ids_in(self, picks: SpecSet<Int>, end: Size) -> [Id] {
+// The ids in the picked slots.
+pub spec fn Basis.ids_in(self, picks: SpecSet<Int>) -> [Id] { @ids_below(picks, @occupants.size) }
+
+spec fn Basis.ids_below(self, picks: SpecSet<Int>, end: Size) -> [Id] {
   if end == 0 { return [] }
-  earlier = @ids_in(picks, end - 1)
-  if picks.has(end - 1) and end <= @basis.size and @basis[end - 1] is some(id) {
+  earlier = @ids_below(picks, end - 1)
+  if picks.has(end - 1) and end <= @occupants.size and @occupants[end - 1] is some(id) {
     earlier + [id]
   } else {
     earlier
   }
 }
 
-proof fn ids_in_slots(map: XorMap, picks: SpecSet<Int>, below: SpecSet<Int>, end: Size) {
-  spec ids = map.ids_in(picks, end)
-  spec held = map.echelon.held
+pub proof fn ids_in_slots(basis: Basis, entries: Map<Id, Entry>, picks: SpecSet<Int>) {
+  spec ids = basis.ids_in(picks)
 
-  require end <= map.basis.size
+  require basis.belongs_to(entries)
+
+  claim ids.size <= basis.occupants.size
+  claim every id in ids { basis.slot_of(id) is some(slot) and picks.has(slot) }
+  claim every place: Place {
+    combined_bit(entries, ids, place) == sum(basis.echelon.held, picks, place)
+  }
+
+  ids_in_slots_below(basis, entries, picks, picks, basis.occupants.size)
+}
+
+proof fn ids_in_slots_below(
+  basis: Basis,
+  entries: Map<Id, Entry>,
+  picks: SpecSet<Int>,
+  below: SpecSet<Int>,
+  end: Size,
+) {
+  spec ids = basis.ids_below(picks, end)
+  spec held = basis.echelon.held
+
+  require basis.belongs_to(entries), end <= basis.occupants.size
   require every slot: Int {
     if held.has(slot) { below.has(slot) == (picks.has(slot) and slot < end) }
   }
@@ -24,109 +46,115 @@ proof fn ids_in_slots(map: XorMap, picks: SpecSet<Int>, below: SpecSet<Int>, end
   decreases end
 
   claim ids.size <= end
-  claim every id in ids { map.basis.find(id) is some(slot) and picks.has(slot) }
-  claim every place: Place {
-    combined_bit(map.entries, ids, place) == sum(held, below, place)
-  }
+  claim every id in ids { basis.slot_of(id) is some(slot) and picks.has(slot) }
+  claim every place: Place { combined_bit(entries, ids, place) == sum(held, below, place) }
 
   if end > 0 {
-    ids_in_slots(map, picks, below.without(end - 1), end - 1)
+    ids_in_slots_below(basis, entries, picks, below.without(end - 1), end - 1)
     sums.sum_differs_at(held, below, held, below.without(end - 1), end - 1)
   } else {
     sums.sum_of_nothing(held, below)
   }
 }
 
-// Independent entries only ever pick their own slots.
-proof fn picked_slot_is_listed(map: XorMap, ids: [Id], slot: Size) {
-  require map.are_independent(ids), slot < map.basis.size
+// The slots whose entries combine to this one, which is either a spare or in a slot itself.
+spec fn Basis.slots_for(self, spares: Map<Id, FlooredSet>, id: Id) -> SpecSet<Int> {
+  if spares.get(id) is some(slots) { return members(slots) }
+  if @slot_of(id) is some(slot) { SpecSet<Int>().with_key(slot) } else { SpecSet<Int>() }
+}
+
+pub spec fn Basis.slots_for_all(self, spares: Map<Id, FlooredSet>, ids: [Id]) -> SpecSet<Int> {
+  last = ids.last() else return SpecSet<Int>()
+  sums.toggled(@slots_for_all(spares, ids[..ids.size - 1]), @slots_for(spares, last))
+}
+
+proof fn slots_give_entry(
+  basis: Basis,
+  entries: Map<Id, Entry>,
+  spares: Map<Id, FlooredSet>,
+  id: Id,
+) {
+  require basis.belongs_to(entries), are_sums(entries, spares, basis.echelon.held)
+  require basis.has(id) or spares.has(id)
+  claim entries.get(id) is some(entry) and every place: Place {
+    sum(basis.echelon.held, basis.slots_for(spares, id), place)
+      == has_bit(entry.key, entry.value, place)
+  }
+
+  held = basis.echelon.held
+  if not spares.has(id) and basis.slot_of(id) is some(slot) {
+    sums.sum_of_nothing(held, SpecSet<Int>())
+    sums.sum_differs_at(held, SpecSet<Int>(), held, basis.slots_for(spares, id), slot)
+  }
+}
+
+pub proof fn slots_give_entries(
+  basis: Basis,
+  entries: Map<Id, Entry>,
+  spares: Map<Id, FlooredSet>,
+  ids: [Id],
+) {
+  spec held = basis.echelon.held
+  spec picks = basis.slots_for_all(spares, ids)
+
+  require basis.belongs_to(entries), are_sums(entries, spares, basis.echelon.held)
+  require every id in ids { basis.has(id) or spares.has(id) }
   decreases ids.size
-  claim if map.slots_for_all(ids).has(slot) { map.basis[slot] is some(id) and ids.has(id) }
 
-  if ids.size > 0 { picked_slot_is_listed(map, ids[..ids.size - 1], slot) }
-}
+  claim every place: Place { sum(held, picks, place) == combined_bit(entries, ids, place) }
 
-// A spare can stand in for an entry exactly when it uses that entry's slot.
-proof fn stands_in_by_slot(map: XorMap, id: Id) {
-  claim every spare: Id {
-    map.can_stand_in(spare, id)
-      == (map.spares.get(spare) is some(slots)
-        and map.basis.find(id) is some(slot)
-        and slots.has(slot))
-  } by {
-    if map.spares.get(spare) is some(slots) {
-      if map.basis.find(id) is some(slot) and slots.has(slot) {
-        used_slot_is_needed(map, spare, id, slot)
-      } else {
-        unused_slot_is_not_needed(map, spare, id)
-      }
-    }
-  }
-}
-
-proof fn used_slot_is_needed(map: XorMap, spare: Id, id: Id, slot: Size) {
-  require map.spares.has(spare),
-    map.spares[spare].has(slot),
-    slot < map.basis.size,
-    map.basis[slot] == id
-  claim map.can_stand_in(spare, id)
-
-  prove every ids: [Id] {
-    if map.are_independent(ids) and map.gives_key(ids, map.entries[spare].key) { ids.has(id) }
-  } by {
-    slots_give_entries(map, ids)
-    echelon.same_pivots_same_sum(
-      map.echelon.rows,
-      map.echelon.held,
-      map.slots_for_all(ids),
-      members(map.spares[spare]),
+  if ids.last() is some(last) {
+    earlier = ids[..ids.size - 1]
+    slots_give_entries(basis, entries, spares, earlier)
+    slots_give_entry(basis, entries, spares, last)
+    sums.sum_of_toggled(
+      held,
+      basis.slots_for_all(spares, earlier),
+      basis.slots_for(spares, last),
+      picks,
     )
-    picked_slot_is_listed(map, ids, slot)
+  } else {
+    sums.sum_of_nothing(held, picks)
   }
 }
 
-proof fn unused_slot_is_not_needed(map: XorMap, spare: Id, id: Id) {
-  require map.spares.has(spare)
-  require if map.basis.find(id) is some(slot) { not map.spares[spare].has(slot) }
-  claim not map.can_stand_in(spare, id)
+// Unless a listed spare uses a slot, it's picked just if its entry is listed an odd number of
+// times.
+pub proof fn only_its_entry_picks_slot(
+  basis: Basis,
+  spares: Map<Id, FlooredSet>,
+  id: Id,
+  slot: Size,
+  ids: [Id],
+) {
+  require slot < basis.occupants.size, basis.occupants[slot] == id, not spares.has(id)
+  require every each in ids { not (spares.get(each) is some(slots) and slots.has(slot)) }
+  decreases ids.size
+  claim basis.slots_for_all(spares, ids).has(slot) == (ids.count_of(id) % 2 == 1)
 
-  picks = members(map.spares[spare])
-  ids = map.ids_in(picks, map.basis.size)
-  ids_in_slots(map, picks, picks, map.basis.size)
-
-  // The entries in the spare's own slots give its key, and this entry isn't among them.
-  prove map.are_independent(ids)
-  prove map.gives_key(ids, map.entries[spare].key)
-}
-
-// An independent entry that's listed once picks its slot.
-proof fn listed_slot_is_picked(map: XorMap, ids: [Id], slot: Size) {
-  require map.are_independent(ids), is_ascending(ids), ids.size > 0
-  require slot < map.basis.size, map.basis[slot] == ids[ids.size - 1]
-  claim map.slots_for_all(ids).has(slot)
-
-  earlier = ids[..ids.size - 1]
-  picked_slot_is_listed(map, earlier, slot)
-}
-
-// If some independent entries canceled out, they'd have no pivot, though they pick a slot.
-internal proof fn nothing_cancels(map: XorMap, ids: [Id]) {
-  require map.are_independent(ids), is_ascending(ids), ids.size > 0
-  claim any bit: Int { combined_bit(map.entries, ids, :key_bit(bit)) }
-
-  if (every bit: Int { not combined_bit(map.entries, ids, :key_bit(bit)) })
-      and map.basis.find(ids[ids.size - 1]) is some(slot) {
-    slots_give_entries(map, ids)
-    listed_slot_is_picked(map, ids, slot)
-    echelon.no_pivot_no_entry(map.echelon.rows, map.echelon.held, map.slots_for_all(ids))
+  if ids.size > 0 {
+    only_its_entry_picks_slot(basis, spares, id, slot, ids[..ids.size - 1])
   }
 }
 
-// The entries that aren't independent are just the spares, which leaves one entry for each row.
-proof fn count_independent(map: XorMap) {
-  claim map.entries.keys().count(id => map.is_independent(id)) == map.echelon.rows.size
+// If some of the entries canceled out, they'd have no pivot, though they pick the last one's slot.
+pub proof fn nothing_cancels(basis: Basis, entries: Map<Id, Entry>, ids: [Id]) {
+  require basis.belongs_to(entries), basis.has_all(ids)
+  require ids.size > 0, not ids[..ids.size - 1].has(ids[ids.size - 1])
+  claim any bit: Int { combined_bit(entries, ids, :key_bit(bit)) }
 
-  redundant = map.entries.keys().filter(id => not map.is_independent(id))
-  pigeonhole(redundant, id => id, map.spares.keys())
-  pigeonhole(map.spares.keys(), id => id, redundant)
+  last = ids[ids.size - 1]
+  no_spares = Map<Id, FlooredSet>()
+  if (every bit: Int { not combined_bit(entries, ids, :key_bit(bit)) })
+      and basis.slot_of(last) is some(slot) {
+    slots_give_entries(basis, entries, no_spares, ids)
+    only_its_entry_picks_slot(basis, no_spares, last, slot, ids)
+
+    // This is the contradiction, since a combination with no pivot picks no slot.
+    echelon.no_pivot_no_entry(
+      basis.echelon.rows,
+      basis.echelon.held,
+      basis.slots_for_all(no_spares, ids),
+    )
+  }
 }

@@ -1,61 +1,15 @@
 // Shows that a lookup finds every combination of the entries, including the redundant ones.
 part of xormap
 
-// The slots whose entries combine to this one.
-spec fn XorMap.slots_for(self, id: Id) -> SpecSet<Int> {
-  if @spares.get(id) is some(slots) { return members(slots) }
-  if @basis.find(id) is some(slot) { SpecSet<Int>().with_key(slot) } else { SpecSet<Int>() }
-}
-
-proof fn slots_give_entry(map: XorMap, id: Id) {
-  require map.entries.has(id)
-
-  spec entry = map.entries[id]
-  claim every place: Place {
-    sum(map.echelon.held, map.slots_for(id), place) == has_bit(entry.key, entry.value, place)
-  }
-
-  held = map.echelon.held
-  if not map.spares.has(id) and map.basis.find(id) is some(slot) {
-    sums.sum_of_nothing(held, SpecSet<Int>())
-    sums.sum_differs_at(held, SpecSet<Int>(), held, map.slots_for(id), slot)
-  }
-}
-
-spec fn XorMap.slots_for_all(self, ids: [Id]) -> SpecSet<Int> {
-  last = ids.last() else return SpecSet<Int>()
-  sums.toggled(@slots_for_all(ids[..ids.size - 1]), @slots_for(last))
-}
-
-proof fn slots_give_entries(map: XorMap, ids: [Id]) {
-  require every id in ids { map.entries.has(id) }
-  decreases ids.size
-  claim every place: Place {
-    sum(map.echelon.held, map.slots_for_all(ids), place) == combined_bit(map.entries, ids, place)
-  }
-
-  held = map.echelon.held
-  if ids.last() is some(last) {
-    earlier = ids[..ids.size - 1]
-    slots_give_entries(map, earlier)
-    slots_give_entry(map, last)
-    sums.sum_of_toggled(
-      held,
-      map.slots_for_all(earlier),
-      map.slots_for(last),
-      map.slots_for_all(ids),
-    )
-  } else {
-    sums.sum_of_nothing(held, map.slots_for_all(ids))
-  }
-}
+// The slots whose entries combine to the same as these do.
+spec fn XorMap.slots_for_all(self, ids: [Id]) -> SpecSet<Int> { @basis.slots_for_all(@spares, ids) }
 
 // Any entries that combine to a key have its pivots, and so do the slots that reducing it took.
 proof fn reducing_finds_all(map: XorMap, key: Bits, rest: Row) {
-  spec held = map.echelon.held
+  spec held = map.basis.echelon.held
 
   require rest.is_rest_of(key, held)
-  require every pivot, _ in map.echelon.rows { not rest.bits.has(pivot) }
+  require every pivot, _ in map.basis.echelon.rows { not rest.bits.has(pivot) }
 
   claim every ids: [Id] {
     if map.gives_key(ids, key) {
@@ -64,9 +18,9 @@ proof fn reducing_finds_all(map: XorMap, key: Bits, rest: Row) {
       }
     }
   } by {
-    slots_give_entries(map, ids)
+    basis.slots_give_entries(map.basis, map.entries, map.spares, ids)
     echelon.same_pivots_same_sum(
-      map.echelon.rows,
+      map.basis.echelon.rows,
       held,
       map.slots_for_all(ids),
       members(rest.slots),
@@ -76,8 +30,8 @@ proof fn reducing_finds_all(map: XorMap, key: Bits, rest: Row) {
 
 // A single bit that reduces to nothing has to be a pivot, and then it's the whole of that row.
 proof fn reducing_finds_bits(map: XorMap, key: Bits, rest: Row) {
-  spec held = map.echelon.held
-  spec rows = map.echelon.rows
+  spec held = map.basis.echelon.held
+  spec rows = map.basis.echelon.rows
 
   require rest.is_rest_of(key, held), every pivot, _ in rows { not rest.bits.has(pivot) }
 
@@ -111,8 +65,24 @@ proof fn answer_covers(map: XorMap, key: Bits, found: Answer?, ids: [Id]) {
   claim found is some(answer) and map.combines_to(ids, key, answer.value)
 
   picks = map.slots_for_all(ids)
-  short = map.ids_in(picks, map.basis.size)
-  slots_give_entries(map, ids)
-  ids_in_slots(map, picks, picks, map.basis.size)
+  short = map.basis.ids_in(picks)
+  basis.slots_give_entries(map.basis, map.entries, map.spares, ids)
+  basis.ids_in_slots(map.basis, map.entries, picks)
   prove map.gives_key(short, key)
+}
+
+// The entries that aren't independent are just the spares, which leaves one entry for each row.
+proof fn count_independent(map: XorMap) {
+  claim map.entries.keys().count(id => map.is_independent(id)) == map.basis.echelon.rows.size
+
+  redundant = map.entries.keys().filter(id => not map.is_independent(id))
+  pigeonhole(redundant, id => id, map.spares.keys())
+  pigeonhole(map.spares.keys(), id => id, redundant)
+}
+
+internal proof fn no_independent_entries_cancel(map: XorMap, ids: [Id]) {
+  require map.are_independent(ids), is_ascending(ids), ids.size > 0
+  claim any bit: Int { combined_bit(map.entries, ids, :key_bit(bit)) }
+
+  basis.nothing_cancels(map.basis, map.entries, ids)
 }

@@ -13,18 +13,9 @@ proof fn own_value_is_implied(map: XorMap, id: Id, answer: Answer) {
 
 // The entry is independent, and no spare uses its slot.
 spec fn XorMap.has_unused_slot(self, id: Id, slot: Size) -> Bool {
-  slot < @basis.size and @basis[slot] == id and every _, slots in @spares { not slots.has(slot) }
-}
-
-proof fn only_its_entry_picks_slot(map: XorMap, id: Id, slot: Size, ids: [Id]) {
-  require slot < map.basis.size, map.basis[slot] == id
-  require map.has_unused_slot(id, slot) or map.are_independent(ids)
-  decreases ids.size
-  claim map.slots_for_all(ids).has(slot) == (ids.count_of(id) % 2 == 1)
-
-  if ids.size > 0 {
-    only_its_entry_picks_slot(map, id, slot, ids[..ids.size - 1])
-  }
+  slot < @basis.occupants.size
+    and @basis.occupants[slot] == id
+    and every _, slots in @spares { not slots.has(slot) }
 }
 
 proof fn unused_slot_is_alone(map: XorMap, id: Id, slot: Size) {
@@ -34,15 +25,15 @@ proof fn unused_slot_is_alone(map: XorMap, id: Id, slot: Size) {
   prove every others: Chosen {
     if map.gives_key(others.ids, map.entries[id].key) { others.ids.has(id) }
   } by {
-    slots_give_entries(map, others.ids)
-    slots_give_entry(map, id)
+    basis.slots_give_entries(map.basis, map.entries, map.spares, others.ids)
+    basis.slots_give_entries(map.basis, map.entries, map.spares, [id])
     echelon.same_pivots_same_sum(
-      map.echelon.rows,
-      map.echelon.held,
+      map.basis.echelon.rows,
+      map.basis.echelon.held,
       map.slots_for_all(others.ids),
-      map.slots_for(id),
+      map.slots_for_all([id]),
     )
-    only_its_entry_picks_slot(map, id, slot, others.ids)
+    basis.only_its_entry_picks_slot(map.basis, map.spares, id, slot, others.ids)
   }
 }
 
@@ -66,18 +57,23 @@ proof fn correction_carries(map: XorMap, before: XorMap, id: Id, ids: [Id]) {
 
 // Any entries that give a single bit pick the same slots as its row.
 proof fn bit_picks_its_row(map: XorMap, ids: [Id], bit: Size, value: [u8], slot: Size) {
-  require map.gives_bit(ids, bit, value), map.echelon.held.has(slot)
+  require map.gives_bit(ids, bit, value), map.basis.echelon.held.has(slot)
   claim map.knows_bit(bit)
-  claim map.slots_for_all(ids).has(slot) == map.echelon.rows[bit].slots.has(slot)
+  claim map.slots_for_all(ids).has(slot) == map.basis.echelon.rows[bit].slots.has(slot)
 
-  rows = map.echelon.rows
-  slots_give_entries(map, ids)
+  rows = map.basis.echelon.rows
+  basis.slots_give_entries(map.basis, map.entries, map.spares, ids)
   if rows.get(bit) is some(row) {
-    echelon.same_pivots_same_sum(rows, map.echelon.held, map.slots_for_all(ids), members(row.slots))
+    echelon.same_pivots_same_sum(
+      rows,
+      map.basis.echelon.held,
+      map.slots_for_all(ids),
+      members(row.slots),
+    )
   } else {
     // They would have no pivot, and so no bit at all.
-    echelon.no_pivot_no_entry(rows, map.echelon.held, map.slots_for_all(ids))
-    sums.sum_of_nothing(map.echelon.held, map.slots_for_all(ids))
+    echelon.no_pivot_no_entry(rows, map.basis.echelon.held, map.slots_for_all(ids))
+    sums.sum_of_nothing(map.basis.echelon.held, map.slots_for_all(ids))
   }
 }
 
@@ -115,7 +111,8 @@ proof fn citing_bits_change(
   require before.has_unused_slot(id, slot)
   require map.has_corrected(before, id, new_value), before.entries[id].value != new_value
   require every bit: Size {
-    lists_bit(changed, bit) == (before.knows_bit(bit) and before.echelon.rows[bit].slots.has(slot))
+    lists_bit(changed, bit)
+      == (before.knows_bit(bit) and before.basis.echelon.rows[bit].slots.has(slot))
   }
 
   claim map.lists_changes(before, changed)
@@ -130,7 +127,7 @@ proof fn citing_bits_change(
     }
   } by {
     bit_picks_its_row(before, ids, bit, value, slot)
-    only_its_entry_picks_slot(before, id, slot, ids)
+    basis.only_its_entry_picks_slot(before.basis, before.spares, id, slot, ids)
     odd_count_changes_bit(map, before, id, new_value, ids, bit, value)
   }
 }
@@ -161,18 +158,18 @@ proof fn one_citation(map: XorMap, a: [Id], b: [Id], key: Bits) {
   require map.is_citation(a, key), map.is_citation(b, key)
   claim a == b
 
-  slots_give_entries(map, a)
-  slots_give_entries(map, b)
+  basis.slots_give_entries(map.basis, map.entries, map.spares, a)
+  basis.slots_give_entries(map.basis, map.entries, map.spares, b)
   echelon.same_pivots_same_sum(
-    map.echelon.rows,
-    map.echelon.held,
+    map.basis.echelon.rows,
+    map.basis.echelon.held,
     map.slots_for_all(a),
     map.slots_for_all(b),
   )
   prove every id: Id { a.has(id) == b.has(id) } by {
-    if map.basis.find(id) is some(slot) {
-      only_its_entry_picks_slot(map, id, slot, a)
-      only_its_entry_picks_slot(map, id, slot, b)
+    if map.basis.slot_of(id) is some(slot) {
+      basis.only_its_entry_picks_slot(map.basis, map.spares, id, slot, a)
+      basis.only_its_entry_picks_slot(map.basis, map.spares, id, slot, b)
 
       // They pick the same slots, and neither lists an entry twice.
       ascending_lists_once(a, id)

@@ -67,7 +67,7 @@ proof fn span_shows_surplus(
   if keys.spans(key) {
     replacement_keys.spanned_key_is_given(keys, map.entries, key)
     prove every chosen: Chosen {
-      if keys.has_all(chosen.ids) and keys_combine_to(map.entries, chosen.ids, key) {
+      if keys.basis.has_all(chosen.ids) and keys_combine_to(map.entries, chosen.ids, key) {
         before.is_surplus(bits, recipes, recipe)
       }
     } by {
@@ -149,7 +149,7 @@ internal proof fn no_replacements_cancel(map: XorMap, ids: [Id]) {
   require is_ascending(ids), ids.size > 0, every id in ids { map.is_replacement(id) }
   claim any bit: Int { combined_bit(map.entries, ids, :key_bit(bit)) }
 
-  replacement_keys.keys_never_cancel(map.replacement_keys, map.entries, ids)
+  basis.nothing_cancels(map.replacement_keys.basis, map.entries, ids)
 }
 
 // Otherwise a spare would cancel out with the entries in its slots.
@@ -159,9 +159,9 @@ internal proof fn replacements_alone_are_independent(map: XorMap) {
 
   if map.spares.keys().first() is some(spare) {
     picks = members(map.spares[spare])
-    ids = map.ids_in(picks, map.basis.size)
-    ids_in_slots(map, picks, picks, map.basis.size)
+    ids = map.basis.ids_in(picks)
+    basis.ids_in_slots(map.basis, map.entries, picks)
     joined_ids_combine(map.entries, ids, [spare])
-    replacement_keys.keys_never_cancel(map.replacement_keys, map.entries, ids + [spare])
+    basis.nothing_cancels(map.replacement_keys.basis, map.entries, ids + [spare])
   }
 }

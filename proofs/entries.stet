@@ -1,26 +1,6 @@
 // Ties the map's entries and ids to the slots that elimination works on.
 part of xormap
 
-// Each occupied slot holds the entry that the basis names for it, and no entry has two slots.
-spec fn fills_slots(basis: [Id?], entries: Map<Id, Entry>, held: Held) -> Bool {
-  (every slot: Int {
-    held.has(slot) == (0 <= slot < basis.size and basis[slot] is not none)
-  })
-    and (every slot, occupant in basis {
-      if occupant is some(id) { identical(held.get(slot), entries.get(id)) }
-    })
-    and every a in 0..basis.size {
-      every b in 0..a { basis[a] is none or basis[a] != basis[b] }
-    }
-}
-
-// The entries in these slots combine to this one's key and value.
-spec fn is_sum_of(entry: Entry, slots: FlooredSet, held: Held) -> Bool {
-  are_occupied(held, slots) and every place: Place {
-    has_bit(entry.key, entry.value, place) == sum(held, members(slots), place)
-  }
-}
-
 spec fn Extent.covers_all(self, key: Bits) -> Bool {
   opaque
   every bit: Int {
@@ -39,32 +19,25 @@ spec fn is_newest_using(spares: Map<Id, FlooredSet>, slot: Size, newest: Id) -> 
   }
 }
 
-proof fn other_slot_keeps_spare(
-  entry: Entry,
-  slots: FlooredSet,
+// A change to a slot that no spare uses leaves each one the sum of its slots.
+proof fn other_slot_keeps_spares(
+  entries: Map<Id, Entry>,
+  spares: Map<Id, FlooredSet>,
   held: Held,
   new_held: Held,
   slot: Size,
 ) {
-  require slot < sums.slot_limit, is_sum_of(entry, slots, held), not slots.has(slot)
+  require slot < sums.slot_limit, are_sums(entries, spares, held)
+  require every _, slots in spares { not slots.has(slot) }
   require every other: Int {
     other == slot or identical(held.get(other), new_held.get(other))
   }
 
-  claim is_sum_of(entry, slots, new_held)
-}
+  claim are_sums(entries, spares, new_held)
 
-proof fn heir_can_replace(
-  heir: Entry,
-  slots: FlooredSet,
-  others: FlooredSet,
-  held: Held,
-  slot: Size,
-) {
-  require slot < sums.slot_limit, is_sum_of(heir, slots, held), is_split(slots, slot, others)
-  claim sums.can_replace(held, slot, others, heir)
-
-  sums.sum_differs_at(held, members(slots), held, members(others), slot)
+  prove every id, slots in spares { is_sum_of(entries[id], slots, new_held) } by {
+    sums.sum_differs_at(held, members(slots), new_held, members(slots), slot)
+  }
 }
 
 proof fn one_more_value(entries: Map<Id, Entry>, ids: [Id], before: [u8], after: [u8]) {

@@ -190,26 +190,26 @@ proof fn same_key_same_value(map: XorMap, a: [Id], b: [Id], key: Bits) {
     combined_bit(map.entries, a, place) == combined_bit(map.entries, b, place)
   }
 
-  slots_give_entries(map, a)
-  slots_give_entries(map, b)
+  basis.slots_give_entries(map.basis, map.entries, map.spares, a)
+  basis.slots_give_entries(map.basis, map.entries, map.spares, b)
   echelon.same_pivots_same_sum(
-    map.echelon.rows,
-    map.echelon.held,
+    map.basis.echelon.rows,
+    map.basis.echelon.held,
     map.slots_for_all(a),
     map.slots_for_all(b),
   )
 }
 
 proof fn agreeing_entry_is_sum(map: XorMap, entry: Entry, rest: Row) {
-  require map.agrees_with(entry), rest.is_rest_of(entry.key, map.echelon.held)
+  require map.agrees_with(entry), rest.is_rest_of(entry.key, map.basis.echelon.held)
   claim if every bit: Int { not rest.bits.has(bit) } {
-    is_sum_of(entry, rest.slots, map.echelon.held)
+    is_sum_of(entry, rest.slots, map.basis.echelon.held)
   }
 
   if every bit: Int { not rest.bits.has(bit) } {
     picks = members(rest.slots)
-    ids = map.ids_in(picks, map.basis.size)
-    ids_in_slots(map, picks, picks, map.basis.size)
+    ids = map.basis.ids_in(picks)
+    basis.ids_in_slots(map.basis, map.entries, picks)
     prove map.gives_key(ids, entry.key)
   }
 }
