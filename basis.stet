@@ -5,7 +5,7 @@ part proofs/basis
 import ./echelon { Echelon, Row, are_distinct }
 import ./floored_set { FlooredSet }
 import ./proofs/sums { Held, are_occupied, members, sum }
-import ./xormap { Entry, Id, Place, combined_bit, has_bit }
+import ./xormap { Bits, Entry, Id, Place, combined_bit, has_bit }
 
 pub type Basis {
   // The entry in each slot, or none if the slot is vacant.
@@ -30,19 +30,30 @@ pub fn Basis.new() -> Basis {
 // This takes a pass over the slots.
 pub fn Basis.slot_of(self, id: Id) -> Size? { @occupants.find(id) }
 
-// Adds an entry, given what `reduce` left of its key and the pivot that was chosen from that.
-// Returns the bits that this solves, in no particular order.
+// Where a key would go. `rest` is what `reduce` leaves of it. If that has bits, the key is
+// independent, and `pivot` is the one chosen. Otherwise the entries in its slots combine to the
+// key.
+pub data Placement { rest: Row, pivot: Size? }
+
+pub fn Basis.place(self, key: Bits) -> Placement {
+  claim result.is_for(key, @echelon) and identical(result.rest, @echelon.reduce(key))
+
+  rest = @echelon.reduce(key)
+  pivot = @echelon.choose_pivot(rest)
+  Placement { rest, pivot }
+}
+
+// Adds an entry whose key is independent. Returns the bits that this solves, in no particular
+// order.
 pub fn Basis.add(
   edit self,
   id: Id,
-  take rest: Row,
-  pivot: Size,
+  take placement: Placement,
   entry: ProofOnly<Entry>,
 ) -> List<Size> {
   proved require not @has(id)
-  proved require rest.is_rest_of(entry.key, @echelon.held) and rest.bits.has(pivot)
-  proved require every bit, _ in @echelon.rows { not rest.bits.has(bit) }
-  proved require echelon.is_near_top(pivot, rest.bits)
+    and placement.is_for(entry.key, @echelon)
+    and placement.pivot is not none
   claim @slot_of(id) is some(slot)
     and not (old @echelon.held).has(slot)
     and identical(@echelon.held, (old @echelon.held).with_entry(slot, entry))
@@ -59,9 +70,10 @@ pub fn Basis.add(
 
   claim are_distinct(result)
 
+  pivot = placement.pivot else panic("an independent key has a pivot")
   slot = @occupants.find(none) else @occupants.size
   if slot == @occupants.size { @occupants.push(id) } else { @occupants[slot] = id }
-  @echelon.add(slot, rest, pivot, entry)
+  @echelon.add(slot, take placement.rest, pivot, entry)
 }
 
 // Gives a slot to another entry, which is the exclusive-or of its old one and those in `others`.
@@ -117,6 +129,16 @@ pub spec fn Basis.belongs_to(self, entries: Map<Id, Entry>) -> Bool {
   every slot, occupant in @occupants {
     if occupant is some(id) { identical(@echelon.held.get(slot), entries.get(id)) }
   }
+}
+
+// This is what `reduce` and `choose_pivot` claim, for this key.
+pub spec fn Placement.is_for(self, key: Bits, elimination: Echelon) -> Bool {
+  @rest.is_rest_of(key, elimination.held)
+    and (every bit, _ in elimination.rows { not @rest.bits.has(bit) })
+    and match @pivot {
+      some(pivot) => @rest.bits.has(pivot) and echelon.is_near_top(pivot, @rest.bits)
+      none => every bit: Int { not @rest.bits.has(bit) }
+    }
 }
 
 // The entries in these slots combine to this one's key and value.

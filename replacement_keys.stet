@@ -34,10 +34,10 @@ pub fn ReplacementKeys.combine_to(self, key: Bits) -> Bool {
 pub fn ReplacementKeys.add(edit self, id: Id, entry: Entry) {
   proved require not @basis.has(id) and not @spans(entry.key)
 
-  rest = @basis.echelon.reduce(entry.key)
-  pivot = @basis.echelon.choose_pivot(rest) else panic("the other keys leave some of its bits")
+  placement = @basis.place(entry.key)
+  proof rest_shows_span(self, entry.key, placement.rest)
   @ids.add(id)
-  _ = @basis.add(id, rest, pivot, proof_only(entry))
+  _ = @basis.add(id, placement, proof_only(entry))
 }
 
 // Takes an entry's key out, if it's here.

@@ -23,7 +23,7 @@ part proofs/forgetting
 part proofs/correcting
 
 import bitset { BitSet }
-import ./basis { Basis, are_sums, is_sum_of }
+import ./basis { Basis, Placement, are_sums, is_sum_of }
 import ./echelon { Row, are_distinct }
 import ./floored_set { FlooredSet }
 import ./replacement_keys { ReplacementKeys }
@@ -233,15 +233,15 @@ pub fn XorMap.insert(edit self, key: Bits, value: [u8]) -> Insertion fails Wrong
     fail WrongValueSize { expected: @value_size, actual: value.size }
   }
 
-  rest = @basis.echelon.reduce(key)
-  if @basis.echelon.choose_pivot(rest) is some(pivot) {
-    (id, solved) = @add_to_basis(Entry { key, value }, rest, pivot)
-    return :new(id, @known(solved))
+  placement = @basis.place(key)
+  is_new = placement.pivot is not none
+  if not is_new {
+    implied = @answer(placement.rest.slots)
+    if implied.value != value { return :contradictory(implied) }
   }
 
-  implied = @answer(rest.slots)
-  if implied.value != value { return :contradictory(implied) }
-  :redundant(@add_spare(Entry { key, value }, rest.slots))
+  (id, solved) = @store(Entry { key, value }, placement)
+  if is_new { :new(id, @known(solved)) } else { :redundant(id) }
 }
 
 // Gives an entry another value, unless that contradicts the other entries. It keeps its id and key.

@@ -1,62 +1,41 @@
 // Stores an entry under the next id, as an independent one or as a spare.
 part of xormap
 
-// Returns the entry's id, and the bits that it solves.
-fn XorMap.add_to_basis(
-  edit self,
-  take entry: Entry,
-  take rest: Row,
-  pivot: Size,
-) -> (Id, List<Size>) {
-  proved require entry.value.size == @value_size
-  proved require rest.is_rest_of(entry.key, @basis.echelon.held) and rest.bits.has(pivot)
-  proved require every bit, _ in @basis.echelon.rows { not rest.bits.has(bit) }
-  proved require echelon.is_near_top(pivot, rest.bits)
+// Every entry is stored here. Returns its id, and the bits that it solves.
+fn XorMap.store(edit self, take entry: Entry, take placement: Placement) -> (Id, List<Size>) {
+  proved require entry.value.size == @value_size and placement.is_for(entry.key, @basis.echelon)
+  proved require if placement.pivot is none {
+    is_sum_of(entry, placement.rest.slots, @basis.echelon.held)
+  }
+
   claim @has_gained(old self, result.0, old entry.key, old entry.value)
   claim @entries.size == old @entries.size + 1
+  claim identical(@replacement_keys, old @replacement_keys)
   claim every bit: Size {
     result.1.has(bit) == (@knows_bit(bit) and not (old self).knows_bit(bit))
   }
 
   claim are_distinct(result.1)
   claim every id: Id {
-    @is_independent(id) == (id == result.0 or (old self).is_independent(id))
+    @is_independent(id)
+      == ((old self).is_independent(id) or (id == result.0 and old placement.pivot is not none))
   }
 
   id = next_id(edit @stored_count)
-  solved = @basis.add(id, rest, pivot, proof_only(entry))
-  @extents[id] = Extent.of(entry.key)
-  @entries[id] = entry
-  proof if @basis.slot_of(id) is some(slot) {
-    other_slot_keeps_spares(@entries, @spares, old @basis.echelon.held, @basis.echelon.held, slot)
+  var solved = List<Size>()
+  if placement.pivot is none {
+    @spares[id] = take placement.rest.slots
+  } else {
+    spec held = @basis.echelon.held
+    solved = @basis.add(id, placement, proof_only(entry))
+    proof if @basis.slot_of(id) is some(slot) {
+      other_slot_keeps_spares(@entries, @spares, held, @basis.echelon.held, slot)
+    }
   }
 
+  @extents[id] = Extent.of(entry.key)
+  @entries[id] = entry
   (id, solved)
-}
-
-fn XorMap.add_spare(edit self, take entry: Entry, take slots: FlooredSet) -> Id {
-  proved require entry.value.size == @value_size and is_sum_of(entry, slots, @basis.echelon.held)
-  claim @has_gained(old self, result, old entry.key, old entry.value)
-  claim @entries.size == old @entries.size + 1
-
-  id = next_id(edit @stored_count)
-  @spares[id] = slots
-  @extents[id] = Extent.of(entry.key)
-  @entries[id] = entry
-  id
-}
-
-fn next_id(edit stored_count: Size) -> Id {
-  id = Id(stored_count)
-  stored_count = Size.of(stored_count + 1) else ids_have_run_out(stored_count)
-  id
-}
-
-// This is the only panic that the map is allowed, and only once it has stored this many entries.
-fn ids_have_run_out(stored_count: Size) -> never {
-  proved require stored_count == 1 << 56
-
-  panic("the map has given out all of its ids")
 }
 
 // Stores an entry that can't be contradictory. `insert` would also look up each bit that this makes
@@ -71,10 +50,22 @@ fn XorMap.add_quietly(edit self, take entry: Entry) -> Id {
       == ((old self).is_independent(id) or (id == result and (old self).get(old entry.key) is none))
   }
 
-  rest = @basis.echelon.reduce(entry.key)
-  proof agreeing_entry_is_sum(self, entry, rest)
-  pivot = @basis.echelon.choose_pivot(rest) else return @add_spare(entry, rest.slots)
-  @add_to_basis(entry, rest, pivot).0
+  placement = @basis.place(entry.key)
+  proof agreeing_entry_is_sum(self, entry, placement.rest)
+  @store(entry, placement).0
+}
+
+fn next_id(edit stored_count: Size) -> Id {
+  id = Id(stored_count)
+  stored_count = Size.of(stored_count + 1) else ids_have_run_out(stored_count)
+  id
+}
+
+// This is the only panic that the map is allowed, and only once it has stored this many entries.
+fn ids_have_run_out(stored_count: Size) -> never {
+  proved require stored_count == 1 << 56
+
+  panic("the map has given out all of its ids")
 }
 
 // The positions from a key's lowest bit up to its highest.
