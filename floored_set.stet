@@ -3,6 +3,9 @@
 // Elimination often asks thousands of sets for one bit. Each set's words are elsewhere in memory,
 // so in a large map that's a cache miss apiece. Most sets can say no from their floor or their
 // length, without reading a word.
+//
+// These sets change with every exclusive-or, and finding the new lowest member would take a search,
+// so the floor only ever falls. The entries' own keys never change, and have an Extent instead.
 import bitset { BitSet }
 
 pub type FlooredSet { pub readonly set: BitSet, floor: Size }

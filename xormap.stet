@@ -25,6 +25,7 @@ part proofs/correcting
 import bitset { BitSet }
 import ./basis { Basis, Placement, are_sums, is_sum_of }
 import ./echelon { Row, are_distinct }
+import ./extent { Extent }
 import ./floored_set { FlooredSet }
 import ./replacement_keys { ReplacementKeys }
 import ./proofs/sums { Held, are_occupied, members, sum }

@@ -68,18 +68,6 @@ fn ids_have_run_out(stored_count: Size) -> never {
   panic("the map has given out all of its ids")
 }
 
-// The positions from a key's lowest bit up to its highest.
-data Extent { lowest: Size, highest: Size }
-
-fn Extent.of(key: Bits) -> Extent {
-  claim result.covers_all(key)
-
-  bits = key.list()
-  Extent { lowest: bits.first() else 0, highest: bits.last() else 0 }
-}
-
-fn Extent.covers(self, bit: Int) -> Bool { @lowest <= bit <= @highest }
-
 // Claims are written in terms of the definitions below, which are never compiled.
 
 // The map has the entries that it had before, and this one under the next id.

@@ -1,13 +1,6 @@
 // Ties the map's entries and ids to the slots that elimination works on.
 part of xormap
 
-spec fn Extent.covers_all(self, key: Bits) -> Bool {
-  opaque
-  every bit: Int {
-    if key.has(bit) { @covers(bit) }
-  }
-}
-
 // The set is made of this slot and the others.
 spec fn is_split(slots: FlooredSet, slot: Size, others: FlooredSet) -> Bool {
   slots.has(slot) and every each: Int { others.has(each) == (each != slot and slots.has(each)) }
