@@ -1,7 +1,7 @@
 // Tests README.md's way to get memory back. test/readme.sh checks that rebuild.stet is the same
 // program.
 import xormap { Replacement, Retirement }
-import ../tests/examples { cited, holds, known, map_of }
+import ../tests/helpers { cited, holds, known, map_of }
 
 test "a rebuilt replacement is an inserted entry, so it doesn't count toward dropping another" {
   var map = map_of([([0], 0x01), ([0, 2], 0x05), ([1], 0x02), ([1, 2], 0x06)])

@@ -1,6 +1,6 @@
 // Examples of correcting an entry's value.
 import xormap { Bits, WrongValueSize, XorMap }
-import ./examples { cited, holds, known, map_of, put }
+import ./helpers { cited, holds, known, map_of, put }
 
 test "answers follow a correction, and the bits that it changes are listed" {
   var map = map_of([([0], 0x01), ([0, 1], 0x03), ([1, 2], 0x06)])

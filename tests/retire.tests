@@ -1,6 +1,6 @@
 // Examples of retiring bits. Every value is one byte.
 import xormap { Bits, Id, Replacement, Retirement }
-import ./examples { cited, holds, known, map_of, put }
+import ./helpers { cited, holds, known, map_of, put }
 
 fn made(id: Id, sources: [Id]) -> Replacement { Replacement { id, sources } }
 

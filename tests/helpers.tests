@@ -1,4 +1,4 @@
-// Helpers for the examples in this folder. Every value is one byte.
+// Helpers for tests on a map whose values are one byte each.
 import xormap { Answer, Bits, Id, Insertion, KnownBit, XorMap }
 
 pub fn map_of(entries: [(List<Size>, u8)]) -> XorMap {
