@@ -1,6 +1,7 @@
 // Tests README.md's receiver. test/readme.sh checks that receiver.stet is the same program.
 import random
 import system { FakeStdout }
+import ../tests/packets { packet }
 
 // Returns the lines that receiving a mix prints.
 fn Receiver.printed(edit self, numbers: [Size], value: u8) -> List<Text> {
@@ -16,8 +17,6 @@ test "a packet that's listed twice cancels out" {
   expect receiver.printed([2, 2], 0) == [] and receiver.map.size() == 2
   expect receiver.printed([1], 11) == ["packet 1 is 11"]
 }
-
-fn packet(n: Size) -> u8 { u8(n % 251) }
 
 // Most of a mix's packets are close to the window, and may be listed any number of times.
 test "only packets that are listed an odd number of times count, and values are right" (seed: Int) {

@@ -1,6 +1,7 @@
 // Runs the map at real sizes, checks what it answers, and prints how long each load takes.
 import random
-import xormap { Answer, Bits, Id, KnownBit, Retirement, XorMap }
+import xormap { Answer, Bits, Id, XorMap }
+import ../tests/packets { make_room, send }
 
 fn check(holds: Bool, what: Str) {
   if not holds { panic("expected that {what}") }
@@ -161,25 +162,6 @@ fn dense_retiring(count: Size, packet_size: Size) {
   check(map.known_bits().map(each => each.value) == packets[count / 2..], "the others are known")
 }
 
-// Packet n of a stream has the position n % window, and this value.
-fn packet(n: Size) -> u8 { u8(n % 251) }
-
-// Inserts the exclusive-or of these packets.
-fn send(edit map: XorMap, window: Size, numbers: [Size]) {
-  var value = u8(0)
-  for n in numbers { value ^= packet(n) }
-  insertion = map.insert(Bits.of(numbers.map(n => n % window)), [value])
-  check(insertion is not :contradictory(_), "the packets agree")
-}
-
-// Frees the position of packet n, whose last packet has to be known.
-fn make_room(edit map: XorMap, window: Size, n: Size) -> Retirement {
-  retirement = map.retire(Bits.of([n % window]))
-  last = KnownBit { bit: n % window, value: [packet(n - window)] }
-  check(retirement.known == [last], "each packet is reported as it's retired")
-  retirement
-}
-
 // Each packet comes in two mixes, one of them with a packet from the older half of the window.
 fn mixed_stream() {
   window = 1024
@@ -188,7 +170,7 @@ fn mixed_stream() {
   for (from, to) in [(window, 10_000), (10_000, 20_000), (20_000, 140_000), (140_000, 150_000)] {
     timed("stream packets {from} to {to} on {window} positions", () => {
       for n in from..to {
-        _ = make_room(edit map, window, n)
+        make_room(edit map, window, n)
         send(edit map, window, [n - 500, n])
         send(edit map, window, [n - 512 - n * n % 1_000_003 % 512, n])
         check(map.size() <= 2100, "entries don't pile up")

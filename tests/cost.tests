@@ -3,7 +3,8 @@
 import random
 import runtime
 import tasks
-import xormap { Bits, Id, Insertion, KnownBit, WrongValueSize, XorMap }
+import xormap { Bits, Id, WrongValueSize, XorMap }
+import ./packets { known_packet, make_room, packet, send }
 
 fn steps_so_far() -> Int {
   runtime.read(:test_steps) else panic("a test counts its steps")
@@ -277,24 +278,13 @@ fn expect_level_stream(
 
 const position_count = 8
 
-fn packet(n: Size) -> KnownBit { KnownBit { bit: n % position_count, value: [u8(n % 251)] } }
-
-// Inserts the exclusive-or of these packets.
-fn send(edit map: XorMap, numbers: [Size]) -> Insertion {
-  var value = u8(0)
-  for n in numbers { value ^= packet(n).value[0] }
-  map.insert(Bits.of(numbers.map(n => packet(n).bit)), [value])
-}
-
 test "a million packets on eight positions take level memory and work" {
   set_time_limit(120s)
   expect_level_stream(1_000_000, 10_000, (map, n) => {
-    if n >= position_count {
-      expect map.retire(Bits.of([packet(n).bit])).known == [packet(n - position_count)]
-    }
-
-    insertion = if n == 0 { send(edit map, [0]) } else { send(edit map, [n - 1, n]) }
-    expect insertion is :new(_, known) and known == [packet(n)]
+    if n >= position_count { make_room(edit map, position_count, n) }
+    numbers: List<Size> = if n == 0 { [0] } else { [n - 1, n] }
+    expect send(edit map, position_count, numbers) is :new(_, known)
+      and known == [known_packet(position_count, n)]
     expect map.size() <= position_count
   })
 }
@@ -303,15 +293,13 @@ test "a million packets on eight positions take level memory and work" {
 test "a stream that repeats each packet is level without any removals" {
   set_time_limit(120s)
   expect_level_stream(100_000, 2000, (map, n) => {
-    if n >= position_count {
-      expect map.retire(Bits.of([packet(n).bit])).known == [packet(n - position_count)]
-    }
-
+    if n >= position_count { make_room(edit map, position_count, n) }
     if n > 0 {
-      expect send(edit map, [n - 1, n]) is :new(_, known) and known == [packet(n)]
+      expect send(edit map, position_count, [n - 1, n]) is :new(_, known)
+        and known == [known_packet(position_count, n)]
     }
 
-    _ = send(edit map, [max(0, n - 1)])
+    send(edit map, position_count, [max(0, n - 1)])
     expect map.size() <= 15
   })
 }
@@ -319,9 +307,9 @@ test "a stream that repeats each packet is level without any removals" {
 test "a bit that's never retired doesn't make a stream grow" {
   var map = XorMap.new(1)
   for n in 0..10_000 {
-    _ = map.retire(Bits.of([packet(n).bit]))
-    _ = send(edit map, [n])
-    _ = map.insert(Bits.of([packet(n).bit, 8]), [packet(n).value[0] ^ 0x55])
+    _ = map.retire(Bits.of([n % position_count]))
+    send(edit map, position_count, [n])
+    _ = map.insert(Bits.of([n % position_count, 8]), [packet(n) ^ 0x55])
     expect map.size() <= 17
   }
 
