@@ -378,12 +378,13 @@ examples above. They say nothing of time or memory, and a huge bit position can 
   cited if the entry were removed.
 - That a chain of a million packets on eight positions takes level memory and work, as does a stream
   with repeats, that a stream of mixes from across its window takes level work, and that random streams
-  don't pile up entries, even with bits that are never retired (tests/cost.tests).
+  don't pile up entries, even with bits that are never retired (tests/streams.tests).
 - That the work of retiring a few bits grows no faster than a window of unchained packets, and that a
-  far bit gives its memory back once it's retired, or its replacements are removed (tests/cost.tests).
+  far bit gives its memory back once it's retired, or its replacements are removed (tests/work.tests and
+  tests/memory.tests).
 - That a steady turnover of entries reuses the map's slots.
 - That a key with a far bit only takes memory while it's in the map, and that chains of linked bits
-  take little more work than single bits, upward, downward or shuffled (tests/cost.tests).
+  take little more work than single bits, upward, downward or shuffled (the same two files).
 - That it works at the sizes above, where test/scale.stet checks the values and a sample of the
   sources. It prints the times, but doesn't hold them to a limit.
 - That the receiver cancels numbers in pairs, and keeps to its limit (demo/receiver.tests).
