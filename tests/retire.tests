@@ -46,7 +46,7 @@ test "several bits are retired at once, and a replacement with no bits uses no i
   expect map.ids() == [5, 6] and map.get(Bits.of([3, 4])) == cited(0x18, [5, 6])
 }
 
-test "a replacement is dropped, and uses no id, if earlier ones combine to its key" {
+test "a replacement is dropped, and uses no id, if other replacements combine to its key" {
   var map = map_of([
     ([0, 1], 0x03),
     ([0, 2], 0x05),
@@ -66,7 +66,7 @@ test "a replacement is dropped, and uses no id, if earlier ones combine to its k
   expect map.ids() == [6, 7, 8]
 }
 
-test "another call's replacement counts among the earlier ones" {
+test "another call's replacement counts toward dropping one" {
   var map = map_of([([5, 1], 0x22), ([5, 2], 0x24), ([0], 0x01), ([0, 1], 0x03), ([0, 2], 0x05)])
   expect map.retire(Bits.of([5])).replacements == [made(5, [0, 1])]
   expect map.retire(Bits.of([0])).replacements == [made(6, [2, 3])]
@@ -131,7 +131,7 @@ test "replacements that leave in the same call don't count" {
   expect map.retire(Bits.of([1])).replacements == [made(5, [3, 4])] and holds(map, 5, [2], 0x04)
 }
 
-test "a redundant replacement counts among the earlier ones" {
+test "a redundant replacement counts toward dropping another" {
   var map = map_of([([1], 0x02), ([0], 0x01), ([0, 1], 0x03), ([0, 1], 0x03)])
   expect map.retire(Bits.of([0])).replacements == [made(4, [1, 2])]
   expect map.ids() == [0, 4]

@@ -26,16 +26,17 @@ fn common(a: Mask, b: Mask) -> Mask { [a[0] & b[0], a[1] & b[1], a[2] & b[2]] }
 // A fact is independent if it was new when it was inserted, or has since stood in for another.
 data Fact { id: Id, key: Mask, value: u64, is_independent: Bool, is_replacement: Bool }
 
-// What the independent facts at these positions combine to.
+// What a solver's facts at these positions combine to.
 data Mix { key: Mask, value: u64, positions: Mask }
 
-// The independent facts, and a mix for each that has none of the earlier mixes' leading bits.
+// Some facts, and a mix for each that has none of the earlier mixes' leading bits.
 type Solver { ids: List<Id> = [], mixes: List<(Size, Mix)> = [] }
 
+// No combination of the facts may cancel out. That's so of the independent ones, of the
+// replacements, and of a retirement's cancellers.
 fn Solver.of(facts: [Fact]) -> Solver {
   var solver = Solver {}
   for fact in facts {
-    if not fact.is_independent { continue }
     rest = solver.cancel(Mix { key: fact.key, value: fact.value, positions: only(solver.ids.size) })
     var leading = 0
     while not has(rest.key, leading) { leading += 1 }
@@ -87,6 +88,10 @@ type Pair {
   stored: Int = 0,
 }
 
+fn Pair.solve(edit self) {
+  @solver = Solver.of(@facts.filter(fact => fact.is_independent))
+}
+
 fn Pair.insert(edit self, key: Mask, value: u64) {
   implied = @solver.get(key)
   insertion = @map.insert(Bits.of_words(key), value.le_bytes())
@@ -109,7 +114,7 @@ fn Pair.add_fact(edit self, key: Mask, value: u64, is_replacement: Bool) -> Id {
   @stored += 1
   is_independent = @solver.get(key) is none
   @facts.push(Fact { id, key, value, is_independent, is_replacement })
-  if is_independent { @solver = Solver.of(@facts) }
+  if is_independent { @solve() }
   id
 }
 
@@ -126,7 +131,7 @@ fn Pair.correct(edit self, at: Size, value: u64) -> Bool {
 
   before = @solver.known_bits()
   @facts[at].value = value
-  @solver = Solver.of(@facts)
+  @solve()
   changed = @solver.known_bits().filter(each => not before.has(each))
   expect correction == :corrected(fact.value.le_bytes(), changed)
   true
@@ -142,10 +147,10 @@ fn Pair.remove_fact(edit self, id: Id) {
   @facts.retain(each => each.id != id)
 
   // The newest fact that no longer follows from the independent ones stands in.
-  @solver = Solver.of(@facts)
+  @solve()
   if @facts.find_last_where(each => @solver.get(each.key) is none) is some(heir) {
     @facts[heir].is_independent = true
-    @solver = Solver.of(@facts)
+    @solve()
   }
 }
 
@@ -160,7 +165,7 @@ fn Pair.retire(edit self, retired: Mask) {
   for fact in leaving {
     part = common(fact.key, retired)
     older = Solver.of(cancellers).get(part) else {
-      cancellers.push(Fact { ..fact, key: part, is_independent: true })
+      cancellers.push(Fact { ..fact, key: part })
       continue
     }
 
@@ -171,8 +176,8 @@ fn Pair.retire(edit self, retired: Mask) {
       value ^= source.value
     }
 
-    others = @facts.map(each => Fact { ..each, is_independent: each.is_replacement })
-    if Solver.of(others).get(key) is none {
+    // It's dropped if other replacements combine to its key, whether or not answers cite those.
+    if Solver.of(@facts.filter(each => each.is_replacement)).get(key) is none {
       id = @add_fact(key, value, is_replacement: true)
       replacements.push(Replacement { id, sources })
     }
