@@ -64,7 +64,7 @@ pub fn get_around_insert(edit map: XorMap, key: Bits, inserted: Entry) -> (Answe
   second = map.get(key)
   proof if first is some(before) {
     if insertion is :new(id, _) | :redundant(id) {
-      xormap.gain_keeps_combination(map, old map, id, before.sources, key, before.value)
+      xormap.change_keeps_combination(map, old map, id, before.sources, key, before.value)
     }
 
     if second is some(after) {
@@ -86,7 +86,10 @@ pub fn remove_then_get(edit map: XorMap, id: Id, key: Bits, others: [Id], value:
   claim if result is some(answer) { not answer.sources.has(id) }
 
   _ = map.remove(id)
-  proof xormap.others_are_unaffected(map, old map, id, others)
+  proof if (old map).combines_to(others, key, value) and not others.has(id) {
+    xormap.change_keeps_combination(map, old map, id, others, key, value)
+  }
+
   map.get(key)
 }
 

@@ -14,6 +14,7 @@ must only panic explicitly
 part parts/combining, parts/answering, parts/storing
 part parts/correcting, parts/removing, parts/retiring
 
+part proofs/combining
 part proofs/entries
 part proofs/complete
 part proofs/removing

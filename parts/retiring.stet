@@ -112,7 +112,7 @@ fn XorMap.add_replacements(
     spec recipes = replacements.map(each => each.sources)
     spec recipe = sources
     proof recipes_come_before(before, bits, removed, at, recipes)
-    proof removed_entries_combine(before, removed_entries, sources)
+    proof same_entries_combine(before.entries, removed_entries, sources)
     key = combine_keys(removed_entries, sources)
     proof span_shows_surplus(self, before, bits, removed, replacements, sources, key)
 

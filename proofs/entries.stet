@@ -33,18 +33,6 @@ proof fn other_slot_keeps_spares(
   }
 }
 
-proof fn one_more_value(entries: Map<Id, Entry>, ids: [Id], before: [u8], after: [u8]) {
-  require ids.size > 0, entries.has(ids[ids.size - 1])
-
-  spec last = entries[ids[ids.size - 1]].value
-
-  require before.size == last.size, after.size == last.size
-  require every at, byte in after { byte == before[at] ^ last[at] }
-  require values_combine_to(entries, ids[..ids.size - 1], before)
-
-  claim values_combine_to(entries, ids, after)
-}
-
 // A list of the ids in some slots combines to the same as the slots do.
 proof fn ids_combine_as_slots(
   entries: Map<Id, Entry>,
@@ -76,21 +64,6 @@ proof fn ids_combine_as_slots(
   }
 }
 
-// What some entries combine to doesn't depend on any other entry.
-internal proof fn others_are_unaffected(map: XorMap, before: XorMap, id: Id, others: [Id]) {
-  require map.keeps_all_but(before, id)
-  decreases others.size
-  claim if not others.has(id) {
-    every place: Place {
-      combined_bit(map.entries, others, place) == combined_bit(before.entries, others, place)
-    }
-  }
-
-  if others.size > 0 {
-    others_are_unaffected(map, before, id, others[..others.size - 1])
-  }
-}
-
 internal proof fn entry_combines_to_itself(
   map: XorMap,
   before: XorMap,
@@ -100,26 +73,4 @@ internal proof fn entry_combines_to_itself(
 ) {
   require map.has_gained(before, id, key, value)
   claim map.combines_to([id], key, value)
-}
-
-internal proof fn gain_keeps_combination(
-  map: XorMap,
-  before: XorMap,
-  id: Id,
-  ids: [Id],
-  key: Bits,
-  value: [u8],
-) {
-  require map.keeps_all_but(before, id),
-    before.entry(id) is none,
-    before.combines_to(ids, key, value)
-  claim map.combines_to(ids, key, value)
-
-  others_are_unaffected(map, before, id, ids)
-}
-
-// The claims describe a value one bit at a time, and that leaves only one value.
-internal proof fn one_value(map: XorMap, ids: [Id], key: Bits, a: [u8], b: [u8]) {
-  require map.combines_to(ids, key, a), map.combines_to(ids, key, b)
-  claim a == b
 }

@@ -32,17 +32,6 @@ proof fn retired_bits_are_gone(
   }
 }
 
-proof fn copies_cancel_in_pairs(entries: Map<Id, Entry>, ids: [Id], id: Id) {
-  decreases ids.size
-  claim every place: Place {
-    combined_bit(entries, ids, place)
-      == (combined_bit(entries, ids.filter(each => each != id), place)
-        != (ids.count_of(id) % 2 == 1 and combined_bit(entries, [id], place)))
-  }
-
-  if ids.size > 0 { copies_cancel_in_pairs(entries, ids[..ids.size - 1], id) }
-}
-
 // Unlike `max`, this takes a list of any length.
 spec fn highest(ids: [Id]) -> Id {
   claim if ids.size > 0 {
@@ -267,17 +256,6 @@ proof fn tracing_stays_apart(
   }
 }
 
-proof fn removals_leave_others(fewer: XorMap, map: XorMap, gone: [Id], ids: [Id]) {
-  require fewer.has_replaced(map, gone, []), are_apart(ids, gone)
-  decreases ids.size
-  claim every id in ids { fewer.entries.has(id) == map.entries.has(id) }
-  claim every place: Place {
-    combined_bit(fewer.entries, ids, place) == combined_bit(map.entries, ids, place)
-  }
-
-  if ids.size > 0 { removals_leave_others(fewer, map, gone, ids[..ids.size - 1]) }
-}
-
 // `retired` and `plain` are `map` and `before` without some inserted entries that stayed.
 internal proof fn answers_agree(
   map: XorMap,
@@ -306,19 +284,19 @@ internal proof fn answers_agree(
 
   if retired_answer is some(answer) {
     traced = before.traced(retirement.replacements, answer.sources)
-    removals_leave_others(retired, map, gone, answer.sources)
+    same_entries_combine(retired.entries, map.entries, answer.sources)
     retired_bits_are_gone(map, before, bits, retirement, answer.sources)
     tracing_keeps_combination(
       map, before, retirement.removed, retirement.replacements, answer.sources,
     )
     tracing_stays_apart(map, before, bits, retirement, gone, answer.sources)
-    removals_leave_others(plain, before, gone, traced)
+    same_entries_combine(plain.entries, before.entries, traced)
     prove plain.combines_to(traced, key, answer.value)
     answer_covers(plain, key, plain_answer, traced)
     if plain_answer is some(other) { one_value(plain, traced, key, answer.value, other.value) }
   } else if plain_answer is some(answer)
       and every bit: Int { not (bits.has(bit) and key.has(bit)) } {
-    removals_leave_others(plain, before, gone, answer.sources)
+    same_entries_combine(plain.entries, before.entries, answer.sources)
     nothing_else_is_lost(map, before, bits, retirement, gone, answer.sources, key)
 
     // This is a contradiction, since any such entries would have given an answer.
@@ -327,7 +305,7 @@ internal proof fn answers_agree(
         retired_answer is not none
       }
     } by {
-      removals_leave_others(retired, map, gone, chosen.ids)
+      same_entries_combine(retired.entries, map.entries, chosen.ids)
       answer_covers(retired, key, retired_answer, chosen.ids)
     }
   }

@@ -6,18 +6,6 @@ internal spec fn XorMap.has_entries_of(self, removed_entries: Map<Id, Entry>, id
   every id in ids { identical(removed_entries.get(id), @entries.get(id)) }
 }
 
-proof fn removed_entries_combine(map: XorMap, removed_entries: Map<Id, Entry>, ids: [Id]) {
-  require map.has_entries_of(removed_entries, ids)
-  decreases ids.size
-  claim every place: Place {
-    combined_bit(removed_entries, ids, place) == combined_bit(map.entries, ids, place)
-  }
-
-  if ids.size > 0 {
-    removed_entries_combine(map, removed_entries, ids[..ids.size - 1])
-  }
-}
-
 // Entry n has just the retired bits of `removed[n]`, and is only independent if that's a canceller.
 spec fn XorMap.has_parts(self, whole: XorMap, bits: Bits, removed: [Id]) -> Bool {
   @value_size == 0
@@ -52,13 +40,6 @@ proof fn parts_combine(
 
   if ids.size > 0 {
     parts_combine(whole, parts, bits, removed, numbers[..ids.size - 1], ids[..ids.size - 1])
-  }
-}
-
-proof fn joined_ids_combine(entries: Map<Id, Entry>, a: [Id], b: [Id]) {
-  claim every place: Place {
-    combined_bit(entries, a + b, place)
-      == (combined_bit(entries, a, place) != combined_bit(entries, b, place))
   }
 }
 
@@ -182,22 +163,6 @@ proof fn replacement_agrees(
     tracing_keeps_combination(map, before, removed, replacements, ids)
     same_key_same_value(before, sources, before.traced(replacements, ids), entry.key)
   }
-}
-
-proof fn same_key_same_value(map: XorMap, a: [Id], b: [Id], key: Bits) {
-  require map.gives_key(a, key), map.gives_key(b, key)
-  claim every place: Place {
-    combined_bit(map.entries, a, place) == combined_bit(map.entries, b, place)
-  }
-
-  basis.slots_give_entries(map.basis, map.entries, map.spares, a)
-  basis.slots_give_entries(map.basis, map.entries, map.spares, b)
-  echelon.same_pivots_same_sum(
-    map.basis.echelon.rows,
-    map.basis.echelon.held,
-    map.slots_for_all(a),
-    map.slots_for_all(b),
-  )
 }
 
 proof fn agreeing_entry_is_sum(map: XorMap, entry: Entry, rest: Row) {
