@@ -2,8 +2,9 @@
 // entry by its slot, which is reused after a removal, so that sets of slots don't grow as ids do.
 part proofs/basis
 
-import ./echelon { Echelon, Row, are_distinct }
+import ./echelon { Echelon, Row }
 import ./floored_set { FlooredSet }
+import ./proofs/lists { are_distinct }
 import ./proofs/sums { Held, are_occupied, members, sum }
 import ./xormap { Bits, Entry, Id, Place, combined_bit, has_bit }
 

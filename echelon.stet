@@ -4,6 +4,7 @@ part proofs/rows, proofs/independence
 
 import bitset { BitSet }
 import ./floored_set { FlooredSet }
+import ./proofs/lists { are_distinct }
 import ./proofs/sums { Held, are_occupied, members, sum }
 import ./xormap { Entry, Place, is_only }
 
@@ -327,10 +328,4 @@ pub spec fn has_no_pivot(rows: Map<Size, Row>, held: Held, picks: SpecSet<Int>) 
 
 pub spec fn solves(rows: Map<Size, Row>, bit: Size) -> Bool {
   rows.get(bit) is some(row) and is_only(row.bits.set, bit)
-}
-
-pub spec fn are_distinct(bits: [Size]) -> Bool {
-  every a in 0..bits.size {
-    every b in 0..a { bits[a] != bits[b] }
-  }
 }

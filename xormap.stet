@@ -25,10 +25,11 @@ part proofs/correcting
 
 import bitset { BitSet }
 import ./basis { Basis, Placement, are_sums, is_sum_of }
-import ./echelon { Row, are_distinct }
+import ./echelon { Row }
 import ./extent { Extent }
 import ./floored_set { FlooredSet }
 import ./replacement_keys { ReplacementKeys }
+import ./proofs/lists { are_distinct }
 import ./proofs/sums { Held, are_occupied, members, sum }
 
 // A key is the set of the positions of its 1 bits, so `Bits.of([0, 2])` is binary 101.

@@ -14,9 +14,9 @@ fn XorMap.answer_through(self, spare: Id, slot: Size) -> Answer {
   proof heir_can_replace(@entries[spare], @spares[spare], others, @basis.echelon.held, slot)
   var sources = @answer(others).sources
   proof joined_ids_combine(@entries, sources, [spare])
-  proof all_ascend(sources)
+  proof lists.all_ascend(sources)
   sources.push(spare)
-  proof distinct_ids_ascend(sources)
+  proof lists.distinct_ids_ascend(sources)
   sources.sort()
   Answer { value: combine_values(@entries, sources, @value_size), sources }
 }

@@ -14,7 +14,7 @@ fn XorMap.ids_having(self, bits: Bits) -> List<Id> {
     @entries.filter_map((id, entry) => if entry.key.has_any(bits) { id } else { none })
   }
 
-  proof distinct_ids_ascend(ids)
+  proof lists.distinct_ids_ascend(ids)
   ids.sorted()
 }
 
@@ -24,9 +24,7 @@ fn XorMap.ids_having_few(self, bits: [Size]) -> List<Id> {
     result.has(id) == (@entries.get(id) is some(entry) and any bit in bits { entry.key.has(bit) })
   }
 
-  claim every i in 0..result.size {
-    every j in 0..i { result[j] != result[i] }
-  }
+  claim are_distinct(result)
 
   var ids = List<Id>()
   for id, extent in @extents {
@@ -37,9 +35,7 @@ fn XorMap.ids_having_few(self, bits: [Size]) -> List<Id> {
           and any bit in bits { entry.key.has(bit) })
     }
 
-    invariant every i in 0..ids.size {
-      every j in 0..i { ids[j] != ids[i] }
-    }
+    invariant are_distinct(ids)
 
     prove every bit in bits {
       if @entries[id].key.has(bit) { extent.covers(bit) }

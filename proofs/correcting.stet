@@ -132,23 +132,6 @@ proof fn citing_bits_change(
   }
 }
 
-proof fn ascending_lists_once(ids: [Id], id: Id) {
-  require is_ascending(ids)
-  decreases ids.size
-  claim ids.count_of(id) == if ids.has(id) { 1 } else { 0 }
-
-  if ids.size > 0 { ascending_lists_once(ids[..ids.size - 1], id) }
-}
-
-proof fn same_members_same_order(a: [Id], b: [Id]) {
-  require is_ascending(a), is_ascending(b), every id: Id { a.has(id) == b.has(id) }
-  decreases a.size
-  claim a == b
-
-  all_ascend(a)
-  if a.size > 0 and b.size > 0 { same_members_same_order(a[..a.size - 1], b[..b.size - 1]) }
-}
-
 spec fn XorMap.is_citation(self, ids: [Id], key: Bits) -> Bool {
   @gives_key(ids, key) and is_ascending(ids) and @are_independent(ids)
 }
@@ -172,12 +155,12 @@ proof fn one_citation(map: XorMap, a: [Id], b: [Id], key: Bits) {
       basis.only_its_entry_picks_slot(map.basis, map.spares, id, slot, b)
 
       // They pick the same slots, and neither lists an entry twice.
-      ascending_lists_once(a, id)
-      ascending_lists_once(b, id)
+      lists.ascending_lists_once(a, id)
+      lists.ascending_lists_once(b, id)
     }
   }
 
-  same_members_same_order(a, b)
+  lists.same_members_same_order(a, b)
 }
 
 internal proof fn citations_stay(

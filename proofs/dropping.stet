@@ -129,7 +129,7 @@ proof fn kept_recipe_joins(
   require not map.is_surplus(bits, recipes, recipe)
   claim map.are_all_recipes(bits, removed[..at + 1], recipes + [recipe])
 
-  all_ascend(removed)
+  lists.all_ascend(removed)
   prove every ids in recipes + [recipe] { not map.is_surplus(bits, recipes + [recipe], ids) } by {
     later_recipe_is_no_help(map, bits, recipes, recipe, ids)
   }

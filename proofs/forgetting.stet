@@ -32,17 +32,6 @@ proof fn retired_bits_are_gone(
   }
 }
 
-// Unlike `max`, this takes a list of any length.
-spec fn highest(ids: [Id]) -> Id {
-  claim if ids.size > 0 {
-    ids.has(result) and every id in ids { id <= result }
-  }
-
-  last = ids.last() else return Id(0)
-  others = highest(ids[..ids.size - 1])
-  if ids.size > 1 and others > last { others } else { last }
-}
-
 proof fn older_ones_leave_a_bit(map: XorMap, bits: Bits, id: Id, older: Chosen) {
   require map.is_canceller(bits, id),
     every each in older.ids { each < id and map.leaves(bits, each) }
@@ -60,7 +49,7 @@ proof fn cancellers_cancel_altogether(map: XorMap, bits: Bits, ids: [Id]) {
   claim map.gives_no_bits(ids)
 
   if ids.size > 0 {
-    id = highest(ids)
+    id = lists.highest(ids)
     older = ids.filter(each => each != id)
     copies_cancel_in_pairs(map.entries, ids, id)
     older_ones_leave_a_bit(map, bits, id, Chosen { ids: older })

@@ -43,13 +43,6 @@ proof fn parts_combine(
   }
 }
 
-proof fn all_ascend(ids: [Id]) {
-  require is_ascending(ids)
-  claim every i in 0..ids.size {
-    every j in 0..i { ids[j] < ids[i] }
-  }
-}
-
 proof fn answer_gives_recipe(
   whole: XorMap,
   parts: XorMap,
@@ -67,7 +60,7 @@ proof fn answer_gives_recipe(
   spec older = numbers.map(number => removed[Int(number)])
   claim whole.is_recipe(bits, older + [removed[at]])
 
-  all_ascend(removed)
+  lists.all_ascend(removed)
   parts_combine(whole, parts, bits, removed[..at], numbers, older)
   joined_ids_combine(whole.entries, older, [removed[at]])
 }
@@ -86,7 +79,7 @@ proof fn no_answer_makes_canceller(
   require parts.is_answer(part, none)
   claim whole.is_canceller(bits, removed[at])
 
-  all_ascend(removed)
+  lists.all_ascend(removed)
   prove every older: Chosen {
     if every each in older.ids { each < removed[at] and whole.leaves(bits, each) } {
       not whole.cancels(bits, older.ids + [removed[at]])
@@ -177,13 +170,4 @@ proof fn agreeing_entry_is_sum(map: XorMap, entry: Entry, rest: Row) {
     basis.ids_in_slots(map.basis, map.entries, picks)
     prove map.gives_key(ids, entry.key)
   }
-}
-
-proof fn distinct_ids_ascend(ids: List<Id>) {
-  require ids.size <= 1 << 48
-  require every i in 0..ids.size {
-    every j in 0..i { ids[j] != ids[i] }
-  }
-
-  claim is_ascending(ids.sorted())
 }
