@@ -14,14 +14,8 @@ must only panic explicitly
 part parts/combining, parts/answering, parts/storing
 part parts/correcting, parts/removing, parts/retiring
 
-part proofs/combining
-part proofs/entries
-part proofs/complete
-part proofs/removing
-part proofs/retiring
-part proofs/dropping
-part proofs/forgetting
-part proofs/correcting
+part proofs/combining, proofs/answering, proofs/storing
+part proofs/correcting, proofs/removing, proofs/retiring, proofs/dropping, proofs/forgetting
 
 import bitset { BitSet }
 import ./basis { Basis, Placement, are_sums, is_sum_of }
@@ -335,7 +329,7 @@ pub fn XorMap.remove(edit self, id: Id) -> Entry? {
     proof heir_keeps_spares(@entries, old @spares, @spares, held, slot, others, @entries[heir])
   } else {
     @basis.vacate(slot)
-    proof other_slot_keeps_spares(@entries, @spares, held, @basis.echelon.held, slot)
+    proof basis.other_slot_keeps_spares(@entries, @spares, held, @basis.echelon.held, slot)
   }
 
   entry

@@ -34,7 +34,7 @@ fn XorMap.replace_value(edit self, id: Id, slot: Size, value: [u8]) -> List<u8> 
   old_value = replace(edit @entries[id].value, value)
   @basis.revalue(id, proof_only(@entries[id]))
   @replacement_keys.revalue(id, proof_only(@entries[id]))
-  proof other_slot_keeps_spares(
+  proof basis.other_slot_keeps_spares(
     @entries,
     @spares,
     old @basis.echelon.held,

@@ -47,3 +47,14 @@ pub spec fn XorMap.is_heir(self, heir: Id, id: Id) -> Bool {
     if @can_stand_in(other, id) { other <= heir }
   }
 }
+
+// The set is made of this slot and the others.
+spec fn is_split(slots: FlooredSet, slot: Size, others: FlooredSet) -> Bool {
+  slots.has(slot) and every each: Int { others.has(each) == (each != slot and slots.has(each)) }
+}
+
+spec fn is_newest_using(spares: Map<Id, FlooredSet>, slot: Size, newest: Id) -> Bool {
+  spares.has(newest) and spares[newest].has(slot) and every id, slots in spares {
+    if slots.has(slot) { id <= newest }
+  }
+}

@@ -297,3 +297,24 @@ pub spec fn XorMap.has_replaced(
         and before.combines_to(each.sources, entry.key, entry.value)
     }
 }
+
+// `removed_entries` has the map's entries for these ids.
+internal spec fn XorMap.has_entries_of(self, removed_entries: Map<Id, Entry>, ids: [Id]) -> Bool {
+  every id in ids { identical(removed_entries.get(id), @entries.get(id)) }
+}
+
+// Entry n has just the retired bits of `removed[n]`, and is only independent if that's a canceller.
+spec fn XorMap.has_parts(self, whole: XorMap, bits: Bits, removed: [Id]) -> Bool {
+  @value_size == 0
+    and @stored_count == removed.size
+    and (every number: Id { @entries.has(number) == (0 <= Int(number) < removed.size) })
+    and every number, part in @entries {
+      whole.entries.get(removed[Int(number)]) is some(entry)
+        and is_part(part.key, entry.key, bits)
+        and (whole.is_canceller(bits, removed[Int(number)]) or not @is_independent(number))
+    }
+}
+
+spec fn is_part(part: Bits, key: Bits, bits: Bits) -> Bool {
+  every bit: Int { part.has(bit) == (key.has(bit) and bits.has(bit)) }
+}

@@ -29,7 +29,7 @@ fn XorMap.store(edit self, take entry: Entry, take placement: Placement) -> (Id,
     spec held = @basis.echelon.held
     solved = @basis.add(id, placement, proof_only(entry))
     proof if @basis.slot_of(id) is some(slot) {
-      other_slot_keeps_spares(@entries, @spares, held, @basis.echelon.held, slot)
+      basis.other_slot_keeps_spares(@entries, @spares, held, @basis.echelon.held, slot)
     }
   }
 
@@ -97,3 +97,10 @@ pub spec fn XorMap.keeps(self, before: XorMap, id: Id) -> Bool {
 
 // The entry is in the map, and was stored by retiring.
 pub spec fn XorMap.is_replacement(self, id: Id) -> Bool { @replacement_keys.basis.has(id) }
+
+// Any entries that give this one's key also give its value.
+spec fn XorMap.agrees_with(self, entry: Entry) -> Bool {
+  entry.value.size == @value_size and every ids: [Id] {
+    if @gives_key(ids, entry.key) { @combines_to(ids, entry.key, entry.value) }
+  }
+}

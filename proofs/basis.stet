@@ -1,4 +1,5 @@
-// Turns a set of slots into a list of ids that combines to the same, and back again.
+// Lemmas on a basis's slots. Most turn a set of them into a list of ids that combines to the same,
+// or back again.
 part of basis
 
 // The ids in the picked slots.
@@ -156,5 +157,26 @@ pub proof fn nothing_cancels(basis: Basis, entries: Map<Id, Entry>, ids: [Id]) {
       basis.echelon.held,
       basis.slots_for_all(no_spares, ids),
     )
+  }
+}
+
+// A change to a slot that no spare uses leaves each one the sum of its slots.
+pub proof fn other_slot_keeps_spares(
+  entries: Map<Id, Entry>,
+  spares: Map<Id, FlooredSet>,
+  held: Held,
+  new_held: Held,
+  slot: Size,
+) {
+  require slot < sums.slot_limit, are_sums(entries, spares, held)
+  require every _, slots in spares { not slots.has(slot) }
+  require every other: Int {
+    other == slot or identical(held.get(other), new_held.get(other))
+  }
+
+  claim are_sums(entries, spares, new_held)
+
+  prove every id, slots in spares { is_sum_of(entries[id], slots, new_held) } by {
+    sums.sum_differs_at(held, members(slots), new_held, members(slots), slot)
   }
 }

@@ -132,37 +132,6 @@ proof fn citing_bits_change(
   }
 }
 
-spec fn XorMap.is_citation(self, ids: [Id], key: Bits) -> Bool {
-  @gives_key(ids, key) and is_ascending(ids) and @are_independent(ids)
-}
-
-// Only one combination of the independent entries gives a key.
-proof fn one_citation(map: XorMap, a: [Id], b: [Id], key: Bits) {
-  require map.is_citation(a, key), map.is_citation(b, key)
-  claim a == b
-
-  basis.slots_give_entries(map.basis, map.entries, map.spares, a)
-  basis.slots_give_entries(map.basis, map.entries, map.spares, b)
-  echelon.same_pivots_same_sum(
-    map.basis.echelon.rows,
-    map.basis.echelon.held,
-    map.slots_for_all(a),
-    map.slots_for_all(b),
-  )
-  prove every id: Id { a.has(id) == b.has(id) } by {
-    if map.basis.slot_of(id) is some(slot) {
-      basis.only_its_entry_picks_slot(map.basis, map.spares, id, slot, a)
-      basis.only_its_entry_picks_slot(map.basis, map.spares, id, slot, b)
-
-      // They pick the same slots, and neither lists an entry twice.
-      lists.ascending_lists_once(a, id)
-      lists.ascending_lists_once(b, id)
-    }
-  }
-
-  lists.same_members_same_order(a, b)
-}
-
 internal proof fn citations_stay(
   map: XorMap,
   before: XorMap,

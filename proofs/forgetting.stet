@@ -3,7 +3,7 @@
 // to cancel out altogether.
 part of xormap
 
-// This is what `retire` claims.
+// This is the part of what `retire` claims that's about which entries leave and which are made.
 spec fn XorMap.has_retired(self, before: XorMap, bits: Bits, retirement: Retirement) -> Bool {
   before.are_leaving(bits, retirement.removed)
     and before.are_all_recipes(

@@ -1,27 +1,6 @@
 // Shows that retiring finds the cancellers, and that no replacement is contradictory.
 part of xormap
 
-// `removed_entries` has the map's entries for these ids.
-internal spec fn XorMap.has_entries_of(self, removed_entries: Map<Id, Entry>, ids: [Id]) -> Bool {
-  every id in ids { identical(removed_entries.get(id), @entries.get(id)) }
-}
-
-// Entry n has just the retired bits of `removed[n]`, and is only independent if that's a canceller.
-spec fn XorMap.has_parts(self, whole: XorMap, bits: Bits, removed: [Id]) -> Bool {
-  @value_size == 0
-    and @stored_count == removed.size
-    and (every number: Id { @entries.has(number) == (0 <= Int(number) < removed.size) })
-    and every number, part in @entries {
-      whole.entries.get(removed[Int(number)]) is some(entry)
-        and is_part(part.key, entry.key, bits)
-        and (whole.is_canceller(bits, removed[Int(number)]) or not @is_independent(number))
-    }
-}
-
-spec fn is_part(part: Bits, key: Bits, bits: Bits) -> Bool {
-  every bit: Int { part.has(bit) == (key.has(bit) and bits.has(bit)) }
-}
-
 proof fn parts_combine(
   whole: XorMap,
   parts: XorMap,
@@ -128,13 +107,6 @@ proof fn tracing_keeps_combination(
   }
 }
 
-// Any entries that give this one's key also give its value.
-spec fn XorMap.agrees_with(self, entry: Entry) -> Bool {
-  entry.value.size == @value_size and every ids: [Id] {
-    if @gives_key(ids, entry.key) { @combines_to(ids, entry.key, entry.value) }
-  }
-}
-
 // A replacement and the map's entries all follow from the earlier map, which had one value for
 // each key.
 proof fn replacement_agrees(
@@ -155,19 +127,5 @@ proof fn replacement_agrees(
   } by {
     tracing_keeps_combination(map, before, removed, replacements, ids)
     same_key_same_value(before, sources, before.traced(replacements, ids), entry.key)
-  }
-}
-
-proof fn agreeing_entry_is_sum(map: XorMap, entry: Entry, rest: Row) {
-  require map.agrees_with(entry), rest.is_rest_of(entry.key, map.basis.echelon.held)
-  claim if every bit: Int { not rest.bits.has(bit) } {
-    is_sum_of(entry, rest.slots, map.basis.echelon.held)
-  }
-
-  if every bit: Int { not rest.bits.has(bit) } {
-    picks = members(rest.slots)
-    ids = map.basis.ids_in(picks)
-    basis.ids_in_slots(map.basis, map.entries, picks)
-    prove map.gives_key(ids, entry.key)
   }
 }
