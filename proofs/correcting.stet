@@ -93,8 +93,10 @@ proof fn odd_count_changes_bit(
   correction_carries(map, before, id, ids)
   was = before.entries[id]
   if ids.count_of(id) % 2 == 1 and map.gives_bit(ids, bit, value) {
-    // Then the entry's two values would have the same bits.
+    // Then the entry would combine to its old value,
     prove before.combines_to([id], was.key, was.value)
+
+    // and to its new one too, so the two would have the same bits.
     prove before.combines_to([id], was.key, new_value)
     one_value(before, [id], was.key, was.value, new_value)
   }

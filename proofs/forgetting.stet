@@ -92,7 +92,6 @@ proof fn recipe_rewrites(map: XorMap, before: XorMap, bits: Bits, recipe: [Id], 
   claim map.can_rewrite(before, bits, [newest(recipe)])
 
   cancellers = recipe[..recipe.size - 1]
-  joined_ids_combine(before.entries, cancellers, [newest(recipe)])
   prove map.is_rewrite(before, bits, [newest(recipe)], Rewrite { kept, cancellers })
 }
 
