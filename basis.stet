@@ -36,7 +36,9 @@ pub fn Basis.slot_of(self, id: Id) -> Size? { @occupants.find(id) }
 // key.
 pub data Placement { rest: Row, pivot: Size? }
 
-pub fn Basis.place(self, key: Bits) -> Placement {
+// This, `add` and `XorMap.store` are inline, since passing a Placement from call to call adds a
+// tenth to the time of a small insertion.
+pub inline fn Basis.place(self, key: Bits) -> Placement {
   claim result.is_for(key, @echelon) and identical(result.rest, @echelon.reduce(key))
 
   rest = @echelon.reduce(key)
@@ -46,7 +48,7 @@ pub fn Basis.place(self, key: Bits) -> Placement {
 
 // Adds an entry whose key is independent. Returns the bits that this solves, in no particular
 // order.
-pub fn Basis.add(
+pub inline fn Basis.add(
   edit self,
   id: Id,
   take placement: Placement,

@@ -2,7 +2,11 @@
 part of xormap
 
 // Every entry is stored here. Returns its id, and the bits that it solves.
-fn XorMap.store(edit self, take entry: Entry, take placement: Placement) -> (Id, List<Size>) {
+inline fn XorMap.store(
+  edit self,
+  take entry: Entry,
+  take placement: Placement,
+) -> (Id, List<Size>) {
   proved require entry.value.size == @value_size and placement.is_for(entry.key, @basis.echelon)
   proved require if placement.pivot is none {
     is_sum_of(entry, placement.rest.slots, @basis.echelon.held)
