@@ -4,7 +4,9 @@ values of two bit patterns, you know the value of their exclusive-or, and this m
 that follows and of which entries it follows from. It suits packet recovery, parity puzzles and
 toggle switches.
 
-Add it to a Stet program with `stet add PATH/TO/THIS/FOLDER local/xormap`.
+Add it to a Stet program with `stet add PATH/TO/THIS/FOLDER local/xormap`. Then make a map, insert
+each pattern that you know with its value, and look up the patterns that you want. A pattern and its
+value are an *entry*, and a single bit is *known* once the map has an answer for it alone.
 
 ```stet
 import local/xormap { Bits, XorMap }
@@ -44,7 +46,7 @@ Keys can be of any width. Entries get the ids 0, 1, 2 and so on, and an id is ne
 | Call | What it does |
 |-|-|
 | `XorMap.new(value_size)` | Makes an empty map whose values all have that many bytes. With 0, answers are just their sources. |
-| `insert(key, value)` | Returns one of the three cases below. It fails with `WrongValueSize` if the value has another size. |
+| `insert(key, value)` | Returns one of the three cases below. It fails with `WrongValueSize` if the value has another size, and never pads one. |
 | `get(key)` | Returns the implied `value` and its `sources`, oldest first, or none if no entries combine to the key. |
 | `correct(id, value)` | Gives an entry another value, in place. See below. |
 | `remove(id)` | Takes an entry out and returns it, or returns none if it isn't there. |
@@ -56,7 +58,7 @@ Keys can be of any width. Entries get the ids 0, 1, 2 and so on, and an id is ne
 | An insertion is | If the key had | And then |
 |-|-|-|
 | `:new(id, known)` | no answer | It's stored. `known` has the single bits that have just become known, in ascending order. |
-| `:redundant(id)` | the same value | It's stored, and can stand in for an entry that's removed later. |
+| `:redundant(id)` | the same value | It's stored under an id of its own, even if it repeats an entry, and can stand in for an entry that's removed later. |
 | `:contradictory(conflict)` | another value | Nothing changes. `conflict` has that other value, and one combination of entries that gives it. |
 
 ## Correcting an entry
@@ -74,7 +76,8 @@ returns one of these cases. A correction that isn't made changes nothing.
 | `:contradictory(conflict)` | other entries combine to the entry's key, and so to its old value | `conflict` has that value, and one combination of other entries that gives it. |
 
 **An entry that others confirm can't be corrected,** since its key would then have two values. Remove
-the ones that are wrong too, and try again. There may be more than the one combination that's named.
+the ones that are wrong too, and try again. The combination that's named is the one that would be cited
+for the key if the entry were removed, and there may be others.
 
 ```stet
 import local/xormap { Bits, Id, XorMap }
@@ -116,11 +119,11 @@ again. The call never fails, and changes nothing if no entry has the bits.
 
 Every entry that has a retired bit leaves the map. Taking those oldest first, one is a *canceller* if
 no combination of older ones has the same retired bits. Each of the rest is replaced by its
-exclusive-or with the cancellers that have them. That replacement is dropped, and uses no id, if its
-key has no bits or other replacements combine to it: those from earlier calls that stay in the map,
-together with those that this call has already kept. Any other is stored, even if entries that you
-inserted make it redundant. The map ends up as if you had removed the leaving entries and then
-inserted the replacements, both in that order.
+exclusive-or with the cancellers that have them. That replacement is dropped if its key has no bits
+or other replacements combine to it: those from earlier calls that stay in the map, together with
+those that this call has already kept. A dropped one uses no id, and isn't reported. Any other is
+stored, even if entries that you inserted make it redundant. The map ends up as if you had removed the
+leaving entries and then inserted the replacements, both in that order.
 
 So the map never has more replacements than its rank, and **removing a replacement may lose something
 that you had twice.** A replacement is still one after you correct it. An entry that you insert never
@@ -128,9 +131,9 @@ is, whatever its key.
 
 | The result's field | Has |
 |-|-|
-| `known` | The retired bits that were known just before, in ascending order, with their values. |
+| `known` | The retired bits that were known just before, in ascending order, with their values. The others are forgotten without being listed. |
 | `removed` | The ids that left, oldest first. |
-| `replacements` | Each one's `id`, and the `sources` that it was made from, oldest first. The map doesn't remember these, so keep them if you want to trace an answer to the original packets. |
+| `replacements` | Each one's `id`, and the `sources` that it was made from, oldest first. Those have all left, and the map doesn't remember them, so keep them if you want to trace an answer to the original packets. |
 
 This receives an endless stream on four positions. **You must drop a late packet that covers a
 position that has been reused.** The map can't tell the old packet from the new one at that position,
@@ -213,42 +216,14 @@ with `receiver = Receiver { oldest: n }`, where n is the next packet's number fr
 trust. The packets before n that weren't recovered are lost, and aren't reported.
 
 ## Cost
-A lookup does one exclusive-or for each bit of its key and each source. An insertion or a removal
-does up to one for each independent key, so filling a map with n dense keys of n bits takes cubic
-time. Removing a replacement can take twice that, since their keys have an elimination of their own.
-Each value is stored once.
-
-Keys are dense: a key takes a byte for every eight positions up to the highest bit that it has ever
-had, and the map keeps a few times that until the entry is removed or the bit is retired. So number
-your bits from 0, retire and reuse positions in a long stream, and check a position that comes from
-outside.
-
-A correction does no elimination. It takes at most a pass over the entries, and a lookup for each bit
-that it lists or for its conflict.
-
-Retiring takes a pass over the entries, which tests just the retired bits, or compares whole keys if
-you retire more than 64 at once. Then each entry that leaves takes a removal, and up to about two
-lookups and three insertions. So in a stream of single packets,
-doubling the window about doubles the time of a call: 0.04 ms on 8,192 positions, and 0.7 ms on 65,536.
-It's up to four times at the one size where the map outgrows the processor's cache.
-
-A stream on a fixed set of positions runs in level memory and at a level speed, as long as each entry
-that you insert has a bit that's retired in its turn. The map then holds the entries of one round, and
-no more replacements than its rank. An entry with no such bit, such as an empty key, never leaves, so
-don't keep inserting those.
-
-Four costs are easy to miss:
-- Removing or retiring a link of a long chain takes an exclusive-or for each key that depends on it, so
-  there a doubled window takes four times as long or more. A stream that mixes each packet with the one
-  before takes 3 ms a packet on 8,192 positions. Replacements that form a chain cost about the same.
-- Each bit that's announced, or listed by `known_bits`, costs a lookup. The insertion that solves a
-  chain of 8,192 packets of 1,400 bytes takes 3 s.
-- Removing an independent entry takes a pass over the redundant ones. That's rare if you remove
-  oldest first or at random. But if you keep removing the entry that has just stood in, it happens
-  each time. Removing the oldest of 100,000 entries and then the rest newest first takes 25 s, where
-  oldest first takes 0.1 s. Removing whatever a conflict names, until none is left, is slow too.
-- Every entry can take a bit for each independent entry that the map had at its fullest. See the next
-  section for how to get that back.
+### Time
+| Call | What it takes |
+|-|-|
+| `get` | It does one exclusive-or for each bit of the key and each source. |
+| `insert` | It does up to one exclusive-or for each independent key, so filling a map with n dense keys of n bits takes cubic time. |
+| `remove` | It also does up to one for each independent key. Removing a replacement can take twice that, since their keys have an elimination of their own. |
+| `correct` | It does no elimination. It takes at most a pass over the entries, and a lookup for each bit that it lists or for its conflict. |
+| `retire` | It takes a pass over the entries, which tests just the retired bits, or compares whole keys if you retire more than 64 at once. Then each entry that leaves takes a removal, and up to about two lookups and three insertions. |
 
 test/scale.stet took these times on one x86-64 core, in 65 MB:
 
@@ -262,6 +237,42 @@ test/scale.stet took these times on one x86-64 core, in 65 MB:
 | Slide a window of 100,000 entries over 300,000, with 64-bit keys | 0.9 s |
 | Stream 150,000 packets on 1,024 positions, in two mixes each | 9 s |
 | Stream a lap of single packets on 16,384 positions | 2 s |
+
+### Memory
+Each value is stored once. Keys are dense: a key takes a byte for every eight positions up to the
+highest bit that it has ever had, so one with bit 2^32 takes 512 MB. The map keeps a few times that
+until the entry is removed or the bit is retired. So **number your bits from 0, and check a position
+that comes from outside.** In a long stream, retire positions and reuse them.
+
+Two things can take more memory than you'd expect:
+- **Retiring can copy one far bit into every replacement.** If you insert {0, 2^23}, and then {0, n}
+  for each n from 1 to 1,000, retiring {0} takes about 1 GB.
+- **Every entry can take a bit for each independent entry that the map had at its fullest.** "Getting
+  memory back", below, says what to do about that.
+
+### Streams
+A stream on a fixed set of positions runs in level memory and at a level speed, as long as each entry
+that you insert has a bit that's retired in its turn. The map then holds the entries of one round, and
+no more replacements than its rank. An entry with no such bit, such as an empty key, never leaves, so
+don't keep inserting those.
+
+In a stream of single packets, doubling the window about doubles the time that retiring takes. A call
+takes 0.04 ms on 8,192 positions, and 0.7 ms on 65,536. At the one size where the map outgrows the
+processor's cache, the time goes up as much as four times.
+
+### What can be slow
+- **Removing or retiring a link of a long chain** takes an exclusive-or for each key that depends on
+  it, so there a doubled window takes four times as long or more. A stream that mixes each packet with
+  the one before takes 3 ms a packet on 8,192 positions. Replacements that form a chain cost about the
+  same.
+- **Retiring a bit that every entry shares** replaces them all, which takes about 0.2 s a call for 8,191
+  entries.
+- **Making many bits known at once** costs a lookup for each bit that's announced, and so does listing
+  them with `known_bits`. The insertion that solves a chain of 8,192 packets of 1,400 bytes takes 3 s.
+- **Removing an independent entry** takes a pass over the redundant ones. That's rare if you remove
+  oldest first or at random, but it happens each time if you keep removing the entry that has just
+  stood in. Removing the oldest of 100,000 entries and then the rest newest first takes 25 s, where
+  oldest first takes 0.1 s. Removing whatever a conflict names, until none is left, is slow too.
 
 ## Getting memory back
 Insert the entries into a new map. **They get new ids there, so translate every id that you kept.** An
@@ -306,7 +317,8 @@ corrected bit 1
 
 ## What's proved
 These hold for keys and values of any size, after any sequence of the calls above. Entries *combine to*
-the exclusive-or of their keys and of their values. The claims are in xormap.stet and proved.stet.
+the exclusive-or of their keys and of their values. The claims are in xormap.stet and proved.stet,
+and the terms that they use are defined in parts/.
 
 **Looking up**
 - The entries that an answer cites are in the map, are each cited once, and combine exactly to the key
@@ -369,24 +381,39 @@ examples above. They say nothing of time or memory, and a huge bit position can 
 (see Cost). They rely on the claims of the standard library and `bitset`.
 
 ## What's only tested
-- That the map answers for 2^rank keys. tests/model.tests checks this and the rules above against a
-  model that lists every combination of five bits. tests/wide.tests checks the rules above against
-  plain elimination, with up to 160 independent entries. Both say exactly which entries are cited.
-- Which entries are independent after retiring, and so which are cited. Both models check that it's as
-  if the leaving entries had been removed, and the replacements inserted.
-- Which combination a contradictory correction names. Both models check that it's the one that would be
-  cited if the entry were removed.
-- That a chain of a million packets on eight positions takes level memory and work, as does a stream
-  with repeats, that a stream of mixes from across its window takes level work, and that random streams
-  don't pile up entries, even with bits that are never retired (tests/streams.tests).
-- That the work of retiring a few bits grows no faster than a window of unchained packets, and that a
-  far bit gives its memory back once it's retired, or its replacements are removed (tests/work.tests and
-  tests/memory.tests).
-- That a steady turnover of entries reuses the map's slots.
-- That a key with a far bit only takes memory while it's in the map, and that chains of linked bits
-  take little more work than single bits, upward, downward or shuffled (the same two files).
-- That it works at the sizes above, where test/scale.stet checks the values and a sample of the
-  sources. It prints the times, but doesn't hold them to a limit.
-- That the receiver cancels numbers in pairs, and keeps to its limit (demo/receiver.tests).
-- That the examples above build in a new project and print what's shown (test/readme.sh), the
-  demo's output, and the wording of `WrongValueSize`.
+**Answers.** Two slow models check the rules above again, and say exactly which entries are cited.
+tests/model.tests lists every combination of five bits, and tests/wide.tests does plain elimination
+with up to 160 independent entries. They also check three rules that aren't proved:
+- The map answers for 2^rank keys. Only the first model checks this.
+- After retiring, the same entries are independent, and so cited, as if the leaving entries had been
+  removed and the replacements inserted.
+- A contradictory correction names the combination that would be cited if the entry were removed.
+
+**Time and memory.** Nothing in "Cost" is proved. The tests check these parts of it:
+- Chains of linked bits take little more work than single bits, whether they run upward, downward or
+  shuffled. The work of retiring a few bits grows no faster than a window of unchained packets
+  (tests/work.tests).
+- A far bit gives its memory back once it's retired, or once the entries and replacements that have it
+  are removed (tests/memory.tests). A steady turnover of entries reuses the map's slots (xormap.tests).
+- A chain of a million packets on eight positions takes level memory and work, and so does a stream
+  with repeats. A stream of mixes from across its window takes level work. Random streams don't pile
+  up entries, even with bits that are never retired (tests/streams.tests).
+- The map works on the loads in the table of times. test/scale.stet checks their values and a sample of
+  their sources. It prints the times, but doesn't hold them to a limit.
+
+**Examples.** Each example above builds in a new project and prints what's shown (test/readme.sh). The
+receiver cancels numbers in pairs, keeps to its limit and can be started again (demo/receiver.tests),
+and a rebuilt replacement is an inserted entry (demo/rebuild.tests). The demo's output and the wording
+of `WrongValueSize` are tested too.
+
+## Where the code is
+Start with xormap.stet, which has the public types and calls, with their claims.
+
+| Path | What's there |
+|-|-|
+| parts/ | Each file has the helpers and definitions for one subject, such as storing or retiring. |
+| basis.stet | This keeps some independent entries in numbered slots, and echelon.stet eliminates their keys. |
+| replacement_keys.stet | This keeps a second basis, of just the replacements, which decides when one is dropped. |
+| extent.stet, floored_set.stet | These keep the bounds that let a pass skip a key or a row unread. |
+| proved.stet, proofs/ | The first has the laws about several calls, and the second has the lemmas. |
+| tests/, test/ | The first has the examples, models and tests of cost, and the second has the scripts. |
