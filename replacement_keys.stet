@@ -33,6 +33,12 @@ pub fn ReplacementKeys.combine_to(self, key: Bits) -> Bool {
 // Adds an entry's key, which the others don't combine to.
 pub fn ReplacementKeys.add(edit self, id: Id, entry: Entry) {
   proved require not @basis.has(id) and not @spans(entry.key)
+  claim every other: Id {
+    @basis.has(other) == (other == id or (old @basis).has(other))
+  }
+
+  claim @basis.slot_of(id) is some(slot)
+    and identical(@basis.echelon.held, (old @basis.echelon.held).with_entry(slot, entry))
 
   placement = @basis.place(entry.key)
   proof rest_shows_span(self, entry.key, placement.rest)
@@ -42,6 +48,15 @@ pub fn ReplacementKeys.add(edit self, id: Id, entry: Entry) {
 
 // Takes an entry's key out, if it's here.
 pub fn ReplacementKeys.remove(edit self, id: Id) {
+  claim every other: Id {
+    @basis.has(other) == (other != id and (old @basis).has(other))
+  }
+
+  claim identical(@basis.echelon.held, match (old @basis).slot_of(id) {
+    some(slot) => (old @basis.echelon.held).without(slot)
+    none => old @basis.echelon.held
+  })
+
   if not @ids.swap_remove(id) { return }
   @basis.vacate(@basis.slot_of(id) else panic("each of the ids has a slot"))
 }
