@@ -52,10 +52,13 @@ pub fn ReplacementKeys.remove(edit self, id: Id) {
     @basis.has(other) == (other != id and (old @basis).has(other))
   }
 
-  claim identical(@basis.echelon.held, match (old @basis).slot_of(id) {
-    some(slot) => (old @basis.echelon.held).without(slot)
-    none => old @basis.echelon.held
-  })
+  claim every slot, occupant in @basis.occupants {
+    if occupant is some(other) {
+      other != id
+        and (old @basis.occupants).get(slot) == some(occupant)
+        and identical(@basis.echelon.held.get(slot), (old @basis.echelon.held).get(slot))
+    }
+  }
 
   if not @ids.swap_remove(id) { return }
   @basis.vacate(@basis.slot_of(id) else panic("each of the ids has a slot"))
